@@ -1,0 +1,62 @@
+// Amounts of money, and the one way that this library rounds them.
+pub module
+
+// An amount in any one currency that has cents.
+pub type Money = Decimal(2) where it >= 0
+
+// Four places hold any real tax rate, such as Quebec's 14.975.
+pub type Percent = Decimal(4) where 0 <= it <= 100
+
+// 100%, counted as a Percent's `units` are.
+pub const whole = 1_000_000
+
+pub data Fraction { numerator: Int, denominator: Int }
+  where 0 <= numerator <= denominator and denominator >= 1
+
+pub fn Fraction.percent(percent: Percent) -> Fraction {
+  Fraction { numerator: percent.units, denominator: whole }
+}
+
+// The whole number that's nearest to `cents * numerator / denominator`. A half goes up.
+pub spec fn nearest(cents: Int, numerator: Int, denominator: Int) -> Int {
+  if denominator <= 0 { 0 } else { (2 * cents * numerator + denominator) / (2 * denominator) }
+}
+
+// Returns this fraction of an amount, to the nearest cent.
+pub fn Fraction.of(self, amount: Money) -> Money {
+  claim result.units == nearest(amount.units, @numerator, @denominator)
+  claim result <= amount
+  claim if @numerator == @denominator { result == amount }
+  claim if @numerator == 0 { result == 0 }
+
+  cents = amount.units.mul_div(@numerator, @denominator, :half_up) else never
+  Money.units(cents)
+}
+
+// The money that takes a running total from `start` to `end`.
+//
+// A coin is worth about a cent, so rounding each gift by itself could give the same party the odd
+// cent every time. A Span rounds the running total instead, and takes the difference.
+pub data Span { start: Money, end: Money } where start <= end
+
+pub fn Span.amount(self) -> Money { @end - @start }
+
+// Removes a fraction of this money and returns it. What's left is a span of the running total of
+// what was left, so the next party's cut can be deducted in the same way.
+pub fn Span.deduct(edit self, fraction: Fraction) -> Money {
+  spec start_cut = nearest((old @start).units, fraction.numerator, fraction.denominator)
+  spec end_cut = nearest((old @end).units, fraction.numerator, fraction.denominator)
+
+  claim result.units == end_cut - start_cut
+  claim @start.units == (old @start).units - start_cut
+  claim @end.units == (old @end).units - end_cut
+
+  // The cut is less than a cent away from its exact value.
+  claim (result.units * fraction.denominator - (old self).amount().units * fraction.numerator).abs()
+    < fraction.denominator
+
+  before = fraction.of(@start)
+  after = fraction.of(@end)
+  self = Span { start: @start - before, end: @end - after }
+  after - before
+}

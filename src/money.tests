@@ -1,0 +1,28 @@
+test "a fraction is rounded to the nearest cent, and a half goes up" {
+  expect Fraction.percent(30).of(8.32) == 2.50
+  expect Fraction.percent(30).of(8.31) == 2.49
+  expect Fraction.percent(50).of(0.01) == 0.01
+  expect Fraction.percent(14.975).of(1000) == 149.75
+}
+
+test "the largest amount doesn't overflow" {
+  largest = Money.units(Int.max_value())
+  expect Fraction.percent(100).of(largest) == largest
+  expect Fraction.percent(50).of(largest) == Money.units(1 << 62)
+}
+
+test "a cut of many single cents adds up to the cut of their total" {
+  var taken: Money = 0
+  for cent in 0..100 {
+    var span = Span { start: Money.units(cent), end: Money.units(cent + 1) }
+    taken += span.deduct(Fraction.percent(30))
+  }
+
+  expect taken == 0.30
+}
+
+test "a cut and what's left make the whole" (span: Span, fraction: Fraction) {
+  var left = span
+  cut = left.deduct(fraction)
+  expect cut + left.amount() == span.amount()
+}
