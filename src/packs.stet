@@ -1,0 +1,110 @@
+// A purchase of coins, and the cash that each of its coins stands for.
+pub module
+
+import ./money { Fraction, Money, Percent, Span, nearest, whole }
+
+pub type Coins = Int where it >= 0
+pub type CoinKind = paid | bonus
+
+// A pack of coins. A reward is a pack with no price, whose coins are all bonus coins.
+pub data Purchase {
+  store: Text,
+  price: Money = 0,  // All that the viewer paid, including tax.
+  paid_coins: Coins = 0,
+  bonus_coins: Coins = 0,
+  tax_percent: Percent = 0,        // Of the price without tax.
+  store_fee_percent: Percent = 0,  // Of the price without tax.
+}
+  where price == 0 or paid_coins > 0, "a purchase with a price needs paid_coins",
+    price > 0 or paid_coins == 0, "paid_coins need a price, and free coins are bonus_coins"
+
+// Coins that were spent together from one lot, and the cash behind them.
+pub data Draw {
+  purchase_number: Int,  // The viewer's first purchase is 1.
+  store: Text,
+  kind: CoinKind,
+  coins: Coins,
+  cash_value: Money,
+  tax: Money,
+  store_fee: Money,
+}
+
+// The paid coins of one purchase, or its bonus coins.
+pub type Lot {
+  pub readonly purchase_number: Int,
+  pub readonly purchase: Purchase,
+  pub readonly kind: CoinKind,
+  pub readonly spent: Coins,
+}
+  claim @spent <= @coins()
+
+pub fn Lot.new(purchase_number: Int, take purchase: Purchase, kind: CoinKind) -> Lot {
+  Lot { purchase_number, purchase, kind, spent: 0 }
+}
+
+pub fn Lot.coins(self) -> Coins {
+  match @kind {
+    :paid => @purchase.paid_coins
+    :bonus => @purchase.bonus_coins
+  }
+}
+
+pub fn Lot.coins_left(self) -> Coins { @coins() - @spent }
+
+// The cash, tax and store fee that a lot's spent coins stand for, in cents.
+pub spec fn Lot.cash_spent(self) -> Int {
+  if @kind == :bonus { 0 } else { nearest(@purchase.price.units, @spent, @purchase.paid_coins) }
+}
+
+pub spec fn Lot.tax_spent(self) -> Int {
+  nearest(@cash_spent(), @purchase.tax_percent.units, whole + @purchase.tax_percent.units)
+}
+
+pub spec fn Lot.fee_spent(self) -> Int {
+  nearest(@cash_spent() - @tax_spent(), @purchase.store_fee_percent.units, whole)
+}
+
+// Spends the lot's next coins.
+pub fn Lot.spend(edit self, coins: Coins) -> Draw {
+  require 1 <= coins <= @coins_left()
+
+  claim self == Lot { ..old self, spent: old @spent + coins }
+  claim result.purchase_number == @purchase_number and result.store == @purchase.store
+  claim result.kind == @kind and result.coins == coins
+
+  // Each amount is what a running total grew by, so no cent is lost between one draw and the next.
+  claim result.cash_value.units == @cash_spent() - (old self).cash_spent()
+  claim result.tax.units == @tax_spent() - (old self).tax_spent()
+  claim result.store_fee.units == @fee_spent() - (old self).fee_spent()
+
+  claim result.tax.units + result.store_fee.units <= result.cash_value.units
+  claim if @kind == :bonus { result.cash_value == 0 }
+
+  var cash = Span { start: @value_of_first(@spent), end: @value_of_first(@spent + coins) }
+  @spent += coins
+
+  cash_value = cash.amount()
+  tax = cash.deduct(tax_within_price(@purchase.tax_percent))
+  store_fee = cash.deduct(Fraction.percent(@purchase.store_fee_percent))
+  Draw {
+    purchase_number: @purchase_number,
+    store: @purchase.store,
+    kind: @kind,
+    coins,
+    cash_value,
+    tax,
+    store_fee,
+  }
+}
+
+fn Lot.value_of_first(self, coins: Coins) -> Money {
+  match @kind {
+    :paid => Fraction { numerator: coins, denominator: @purchase.paid_coins }.of(@purchase.price)
+    :bonus => 0
+  }
+}
+
+// A price includes its tax, so a tax of 20% is 20/120 of it.
+fn tax_within_price(tax: Percent) -> Fraction {
+  Fraction { numerator: tax.units, denominator: whole + tax.units }
+}
