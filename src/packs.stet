@@ -29,6 +29,11 @@ pub data Draw {
   store_fee: Money,
 }
 
+// Tax and the fee come out of the cash, and a bonus coin has none.
+pub spec fn Draw.is_sound(self) -> Bool {
+  @tax.units + @store_fee.units <= @cash_value.units and (@kind == :paid or @cash_value == 0)
+}
+
 // The paid coins of one purchase, or its bonus coins.
 pub type Lot {
   pub readonly purchase_number: Int,
@@ -39,6 +44,8 @@ pub type Lot {
   claim @spent <= @coins()
 
 pub fn Lot.new(purchase_number: Int, take purchase: Purchase, kind: CoinKind) -> Lot {
+  claim result.cash_spent() == 0
+
   Lot { purchase_number, purchase, kind, spent: 0 }
 }
 
@@ -64,6 +71,11 @@ pub spec fn Lot.fee_spent(self) -> Int {
   nearest(@cash_spent() - @tax_spent(), @purchase.store_fee_percent.units, whole)
 }
 
+// The cents of the price that no spent coin has accounted for yet.
+pub spec fn Lot.cash_left(self) -> Int {
+  if @kind == :bonus { 0 } else { @purchase.price.units - @cash_spent() }
+}
+
 // Spends the lot's next coins.
 pub fn Lot.spend(edit self, coins: Coins) -> Draw {
   require 1 <= coins <= @coins_left()
@@ -77,8 +89,8 @@ pub fn Lot.spend(edit self, coins: Coins) -> Draw {
   claim result.tax.units == @tax_spent() - (old self).tax_spent()
   claim result.store_fee.units == @fee_spent() - (old self).fee_spent()
 
-  claim result.tax.units + result.store_fee.units <= result.cash_value.units
-  claim if @kind == :bonus { result.cash_value == 0 }
+  claim result.is_sound()
+  claim if @coins_left() == 0 { @cash_left() == 0 }
 
   var cash = Span { start: @value_of_first(@spent), end: @value_of_first(@spent + coins) }
   @spent += coins

@@ -33,10 +33,81 @@ pub type Wallet {
   pub readonly coins: Coins = 0,
   pub readonly total_paid: Money = 0,
 }
+  claim is_queue(@paid.items(), :paid, @purchase_count)
+  claim is_queue(@bonus.items(), :bonus, @purchase_count)
+  claim @coins == @lots().sum(lot => lot.coins_left())
 
-pub fn Wallet.new() -> Wallet { Wallet {} }
+spec fn is_queue(lots: [Lot], kind: CoinKind, purchase_count: Int) -> Bool {
+  (every lot in lots {
+    lot.kind == kind and lot.coins_left() > 0 and lot.purchase_number <= purchase_count
+  })
+    and every j in 0..lots.size {
+      every i in 0..j { lots[i].purchase_number < lots[j].purchase_number }
+    }
+}
+
+pub spec fn Wallet.lots(self) -> [Lot] { @paid.items() + @bonus.items() }
+
+// The coins of one kind that are left from a purchase.
+pub spec fn coins_left(lots: [Lot], number: Int, kind: CoinKind) -> Int {
+  lots.sum(lot => only_if(lot.purchase_number == number and lot.kind == kind, lot.coins_left()))
+}
+
+// The cents of a purchase's price that haven't been accounted for.
+pub spec fn cash_left(lots: [Lot], number: Int) -> Int {
+  lots.sum(lot => only_if(lot.purchase_number == number, lot.cash_left()))
+}
+
+pub spec fn coins_drawn(draws: [Draw], number: Int, kind: CoinKind) -> Int {
+  draws.sum(draw => only_if(draw.purchase_number == number and draw.kind == kind, draw.coins))
+}
+
+pub spec fn cash_drawn(draws: [Draw], number: Int) -> Int {
+  draws.sum(draw => only_if(draw.purchase_number == number, draw.cash_value.units))
+}
+
+spec fn only_if(counts: Bool, amount: Int) -> Int {
+  if counts { amount } else { 0 }
+}
+
+// Whether the order lets a draw be made while these other coins are in the wallet.
+pub spec fn is_in_turn(draw: Draw, number: Int, kind: CoinKind, order: SpendingOrder) -> Bool {
+  if draw.kind == kind { return draw.purchase_number <= number }
+  match order {
+    :pack_by_pack =>
+      draw.purchase_number < number or (draw.purchase_number == number and draw.kind == :paid)
+    :paid_first => draw.kind == :paid
+    :bonus_first => draw.kind == :bonus
+  }
+}
+
+pub fn Wallet.new() -> Wallet {
+  claim result.lots().is_empty()
+
+  Wallet {}
+}
 
 pub fn Wallet.buy(edit self, purchase: Purchase) fails TotalTooLarge {
+  claim fails
+    == (old @coins + purchase.paid_coins + purchase.bonus_coins > Int.max_value()
+      or old @total_paid.units + purchase.price.units > Int.max_value())
+  claim if fails { identical(self, old self) }
+
+  // The purchase gets a number of its own, which holds all of its coins and its whole price.
+  claim if succeeds {
+    @purchase_count == old @purchase_count + 1
+      and coins_left(@lots(), @purchase_count, :paid) == purchase.paid_coins
+      and coins_left(@lots(), @purchase_count, :bonus) == purchase.bonus_coins
+      and cash_left(@lots(), @purchase_count) == purchase.price.units
+  }
+
+  claim every number: Int, kind: CoinKind {
+    if number != @purchase_count {
+      coins_left(@lots(), number, kind) == coins_left(old @lots(), number, kind)
+        and cash_left(@lots(), number) == cash_left(old @lots(), number)
+    }
+  }
+
   // Every other total is a part of one of these, so none of them can overflow later.
   coins = @coins.checked_add(purchase.paid_coins)?.checked_add(purchase.bonus_coins)
     else fail TotalTooLarge {}
@@ -49,13 +120,45 @@ pub fn Wallet.buy(edit self, purchase: Purchase) fails TotalTooLarge {
   if purchase.bonus_coins > 0 { @bonus.push_back(Lot.new(@purchase_count, purchase, :bonus)) }
 }
 
+// What each purchase has lost, in coins and in cash, is just what the draws show.
+pub spec fn accounts_for(draws: [Draw], before: [Lot], after: [Lot]) -> Bool {
+  every number: Int, kind: CoinKind {
+    coins_left(before, number, kind)
+        == coins_left(after, number, kind) + coins_drawn(draws, number, kind)
+      and cash_left(before, number) == cash_left(after, number) + cash_drawn(draws, number)
+  }
+}
+
+// No draw jumps ahead of a later draw, or of a coin that's still in the wallet.
+pub spec fn follows_order(draws: [Draw], left: [Lot], order: SpendingOrder) -> Bool {
+  every at, draw in draws {
+    (every later in draws[at..] { is_in_turn(draw, later.purchase_number, later.kind, order) })
+      and every lot in left { is_in_turn(draw, lot.purchase_number, lot.kind, order) }
+  }
+}
+
 // Spends coins, and says which they were, in the order that they were spent.
 pub fn Wallet.spend(edit self, coins: Coins, order: SpendingOrder) -> List<Draw>
     fails NotEnoughCoins {
+  claim fails == (coins > old @coins)
+  claim if fails { identical(self, old self) }
+  claim if succeeds { accounts_for(result, old @lots(), @lots()) }
+  claim if succeeds { follows_order(result, @lots(), order) }
+  claim if succeeds {
+    every draw in result { draw.is_sound() }
+  }
+
+  claim if succeeds { result.sum(draw => draw.coins) == coins }
+
   if coins > @coins { fail NotEnoughCoins { needed: coins, held: @coins } }
 
   var draws = List<Draw>(), needed = coins
   while needed > 0 {
+    invariant 0 <= needed <= @coins and draws.sum(draw => draw.coins) + needed == coins
+    invariant accounts_for(draws, old @lots(), @lots())
+    invariant follows_order(draws, @lots(), order)
+    invariant every draw in draws { draw.is_sound() }
+
     draw = @spend_from_next_lot(needed, order)
     needed -= draw.coins
     draws.push(draw)
@@ -64,7 +167,31 @@ pub fn Wallet.spend(edit self, coins: Coins, order: SpendingOrder) -> List<Draw>
   draws
 }
 
+// `buy` puts a pack's whole price in the wallet, and `spend` takes out only what its draws show. So
+// once the pack's paid coins are gone, its draws have added up to that price.
+pub proof fn spent_pack_has_no_cash_left(wallet: Wallet, number: Int) {
+  require coins_left(wallet.lots(), number, :paid) == 0
+
+  claim cash_left(wallet.lots(), number) == 0
+}
+
 fn Wallet.spend_from_next_lot(edit self, needed: Coins, order: SpendingOrder) -> Draw {
+  require 1 <= needed <= @coins
+
+  claim 1 <= result.coins <= needed and @coins == old @coins - result.coins
+  claim accounts_for([result], old @lots(), @lots())
+  claim follows_order([result], @lots(), order)
+  claim result.is_sound()
+  claim any lot in old @lots() {
+    lot.purchase_number == result.purchase_number and lot.kind == result.kind
+  }
+
+  claim every lot in @lots() {
+    any was in old @lots() {
+      was.purchase_number == lot.purchase_number and was.kind == lot.kind
+    }
+  }
+
   draw = match @next_kind(order) {
     :paid => spend_from_oldest(edit @paid, needed)
     :bonus => spend_from_oldest(edit @bonus, needed)
@@ -85,6 +212,23 @@ fn Wallet.next_kind(self, order: SpendingOrder) -> CoinKind {
 }
 
 fn spend_from_oldest(edit lots: Deque<Lot>, needed: Coins) -> Draw {
+  spec before = (old lots).items()
+
+  require needed >= 1 and not lots.is_empty()
+  proved require lots[0].coins_left() > 0
+
+  claim result.purchase_number == before[0].purchase_number and result.kind == before[0].kind
+  claim 1 <= result.coins <= needed and result.is_sound()
+  claim lots.items() == before[1..]
+    or (lots.size == before.size
+      and lots.items()[1..] == before[1..]
+      and lots[0].purchase_number == result.purchase_number
+      and lots[0].kind == result.kind
+      and lots[0].coins_left() > 0)
+  claim before.sum(lot => lot.coins_left())
+    == lots.items().sum(lot => lot.coins_left()) + result.coins
+  claim accounts_for([result], before, lots.items())
+
   edit lot = lots[0]
   draw = lot.spend(min(needed, lot.coins_left()))
   if lot.coins_left() == 0 { lots.pop_front() }
