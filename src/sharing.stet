@@ -32,6 +32,12 @@ pub spec fn is_near(share: Int, percent: Percent, cents: Int) -> Bool {
   (share * whole - cents * percent.units).abs() < whole
 }
 
+// Whether the app and the agency get the percents that were agreed.
+pub spec fn Shares.follow(self, app_percent: Percent, to: Recipients) -> Bool {
+  is_near(@app.units, app_percent, @cents())
+    and is_near(@agency_cents(), to.agency?.percent else 0, @cents() - @app.units)
+}
+
 // Whether the shares go to just these recipients.
 pub spec fn Shares.go_to(self, to: Recipients) -> Bool {
   @creator.name == to.creator
@@ -42,14 +48,9 @@ pub spec fn Shares.go_to(self, to: Recipients) -> Bool {
 
 // Shares out a span of the running total that these recipients have been sent.
 pub fn share(proceeds: Span, app_percent: Percent, to: Recipients) -> Shares {
-  spec cents = proceeds.end.units - proceeds.start.units
-
-  claim result.cents() == cents
+  claim result.cents() == proceeds.amount().units
   claim result.go_to(to)
-  claim is_near(result.app.units, app_percent, cents)
-  claim if to.agency is some(agency) {
-    is_near(result.agency_cents(), agency.percent, cents - result.app.units)
-  }
+  claim result.follow(app_percent, to)
 
   var left = proceeds
   app = left.deduct(Fraction.percent(app_percent))

@@ -1,0 +1,73 @@
+// The library's entry point. A Viewer buys coins and sends gifts, and gets a Receipt for each gift.
+pub module
+
+import ./money { Money, Percent, Span }
+import ./packs { Coins, Draw, Purchase }
+import ./sharing { Recipients, Shares }
+import ./wallet {
+  NotEnoughCoins, SpendingOrder, TotalTooLarge, Wallet, accounts_for, follows_order,
+}
+
+// The app's terms. Its percent is of what's left after tax and the store's fee.
+pub data Terms { spending_order: SpendingOrder, app_percent: Percent }
+
+pub type GiftCoins = Int where it >= 1
+pub data Gift { name: Text, coins: GiftCoins, to: Recipients }
+
+pub type Receipt {
+  pub readonly gift: Text,
+  pub readonly coins: GiftCoins,
+  pub readonly draws: List<Draw>,  // In the order that they were spent.
+  pub readonly cash_value: Money,
+  pub readonly tax: Money,
+  pub readonly store_fees: Money,
+  pub readonly shares: Shares,
+}
+  claim @tax.units + @store_fees.units + @shares.cents() == @cash_value.units
+  claim @coins == @draws.sum(draw => draw.coins)
+  claim @cash_value.units == @draws.sum(draw => draw.cash_value.units)
+  claim @tax.units == @draws.sum(draw => draw.tax.units)
+  claim @store_fees.units == @draws.sum(draw => draw.store_fee.units)
+  claim every draw in @draws { draw.is_sound() }
+
+// Gifts with the same Deal are shared in the same way, so they're rounded as one running total.
+data Deal { app_percent: Percent, to: Recipients }
+
+pub type Viewer { pub readonly wallet: Wallet, proceeds_so_far: Map<Deal, Money> }
+
+pub fn Viewer.new() -> Viewer { Viewer { wallet: Wallet.new(), proceeds_so_far: Map() } }
+
+// Call `buy` and `send` in the order that things happened, so that a gift can't spend later coins.
+pub fn Viewer.buy(edit self, purchase: Purchase) fails TotalTooLarge {
+  claim if fails { identical(self, old self) }
+
+  @wallet.buy(purchase)
+}
+
+pub fn Viewer.send(edit self, gift: Gift, terms: Terms) -> Receipt fails NotEnoughCoins {
+  claim fails == (gift.coins > old @wallet.coins)
+  claim if fails { identical(self, old self) }
+  claim if succeeds { result.coins == gift.coins and result.shares.go_to(gift.to) }
+  claim if succeeds {
+    accounts_for(result.draws, old @wallet.lots(), @wallet.lots())
+  }
+
+  claim if succeeds {
+    follows_order(result.draws, @wallet.lots(), terms.spending_order)
+  }
+
+  claim if succeeds { result.shares.follow(terms.app_percent, gift.to) }
+
+  draws = @wallet.spend(gift.coins, terms.spending_order)
+  cash_value = Money.units(draws.sum(draw => draw.cash_value.units))
+  tax = Money.units(draws.sum(draw => draw.tax.units))
+  store_fees = Money.units(draws.sum(draw => draw.store_fee.units))
+
+  edit so_far =
+    @proceeds_so_far.get_or_insert(Deal { app_percent: terms.app_percent, to: gift.to }, 0)
+  proceeds = Span { start: so_far, end: so_far + (cash_value - tax - store_fees) }
+  so_far = proceeds.end
+
+  shares = sharing.share(proceeds, terms.app_percent, gift.to)
+  Receipt { gift: gift.name, coins: gift.coins, draws, cash_value, tax, store_fees, shares }
+}

@@ -1,0 +1,93 @@
+import ./sharing { Partner, Payout }
+
+const terms = Terms { spending_order: :pack_by_pack, app_percent: 50 }
+
+fn viewer_with_two_packs() -> Viewer {
+  var viewer = Viewer.new()
+  viewer.buy(Purchase {
+    store: "Phone store",
+    price: 12,
+    paid_coins: 1000,
+    bonus_coins: 100,
+    tax_percent: 20,
+    store_fee_percent: 30,
+  })
+
+  viewer.buy(Purchase { store: "Web", price: 10, paid_coins: 1000, store_fee_percent: 4 })
+  viewer
+}
+
+fn gift_to(creator: Str, coins: GiftCoins) -> Gift {
+  Gift { name: "Rose", coins, to: Recipients { creator } }
+}
+
+test "a receipt follows a gift from two stores to everyone who shares it" {
+  var viewer = viewer_with_two_packs()
+  to = Recipients {
+    creator: "Mia",
+    agency: Partner { name: "Starlight", percent: 20 },
+    cohosts: [Partner { name: "Leo", percent: 25 }],
+  }
+
+  receipt = viewer.send(Gift { name: "Galaxy", coins: 1600, to }, terms)
+  expect receipt.draws.map(draw => draw.coins) == [1000, 100, 500]
+  expect (receipt.cash_value, receipt.tax, receipt.store_fees) == (17, 2, 3.20)
+  expect receipt.shares == Shares {
+    app: 5.90,
+    agency: Payout { name: "Starlight", amount: 1.18 },
+    cohosts: [Payout { name: "Leo", amount: 1.18 }],
+    creator: Payout { name: "Mia", amount: 3.54 },
+  }
+}
+
+test "a gift of free coins pays nobody" {
+  var viewer = viewer_with_two_packs()
+  receipt = viewer.send(gift_to("Mia", 100), Terms { ..terms, spending_order: :bonus_first })
+  expect (receipt.cash_value, receipt.shares.app, receipt.shares.creator.amount) == (0, 0, 0)
+}
+
+test "a gift that the viewer can't afford changes nothing" {
+  var viewer = viewer_with_two_packs()
+  expect viewer.send(gift_to("Mia", 2101), terms) fails NotEnoughCoins { needed: 2101, held: 2100 }
+  expect viewer == viewer_with_two_packs()
+}
+
+test "single coins pay the creator what one large gift does" {
+  var at_once = viewer_with_two_packs()
+  expect at_once.send(gift_to("Mia", 2100), terms).shares.creator.amount == 8.30
+
+  var one_by_one = viewer_with_two_packs(), earned: Money = 0
+  for _ in 0..2100 {
+    earned += one_by_one.send(gift_to("Mia", 1), terms).shares.creator.amount
+  }
+
+  expect earned == 8.30
+}
+
+test "gifts to one creator don't shift the odd cents of another" {
+  var viewer = Viewer.new(), mia: Money = 0, leo: Money = 0
+  viewer.buy(Purchase { store: "Web", price: 1, paid_coins: 100 })
+  for _ in 0..50 {
+    mia += viewer.send(gift_to("Mia", 1), terms).shares.creator.amount
+    leo += viewer.send(gift_to("Leo", 1), terms).shares.creator.amount
+  }
+
+  expect (mia, leo) == (0.25, 0.25)
+}
+
+test "the largest pack is traced to the cent" {
+  most = Int.max_value()
+  var viewer = Viewer.new()
+  viewer.buy(Purchase {
+    store: "Web",
+    price: Money.units(most),
+    paid_coins: most - 1,
+    tax_percent: 100,
+    store_fee_percent: 99.9999,
+  })
+
+  first = viewer.send(gift_to("Mia", most - 2), terms)
+  last = viewer.send(gift_to("Mia", 1), terms)
+  expect first.cash_value + last.cash_value == Money.units(most)
+  expect first.tax + last.tax == Money.units(1 << 62)
+}
