@@ -27,15 +27,24 @@ pub spec fn Shares.cents(self) -> Int {
   @app.units + @agency_cents() + @cohosts.sum(cohost => cohost.amount.units) + @creator.amount.units
 }
 
-// Whether a share is less than a cent away from the exact percent of some cents.
-pub spec fn is_near(share: Int, percent: Percent, cents: Int) -> Bool {
-  (share * whole - cents * percent.units).abs() < whole
+// Whether a share is less than `slack` cents away from the exact percent of some cents.
+pub spec fn is_near(share: Int, percent: Percent, cents: Int, slack: Int) -> Bool {
+  (share * whole - cents * percent.units).abs() < slack * whole
 }
 
-// Whether the app and the agency get the percents that were agreed.
+// Whether the app, the agency and the co-hosts get the percents that were agreed.
 pub spec fn Shares.follow(self, app_percent: Percent, to: Recipients) -> Bool {
-  is_near(@app.units, app_percent, @cents())
-    and is_near(@agency_cents(), to.agency?.percent else 0, @cents() - @app.units)
+  after_app = @cents() - @app.units
+  is_near(@app.units, app_percent, @cents(), 1)
+    and is_near(@agency_cents(), to.agency?.percent else 0, after_app, 1)
+    and pays_cohosts(@cohosts, to.cohosts, after_app - @agency_cents())
+}
+
+// A co-host's share can be moved by their own rounding, and by that of each co-host before them.
+pub spec fn pays_cohosts(payouts: [Payout], cohosts: [Partner], pool: Int) -> Bool {
+  payouts.size == cohosts.size and every at, payout in payouts {
+    is_near(payout.amount.units, cohosts[at].percent, pool, at + 1)
+  }
 }
 
 // Whether the shares go to just these recipients.
@@ -68,17 +77,24 @@ pub fn share(proceeds: Span, app_percent: Percent, to: Recipients) -> Shares {
 // than the pool. So each takes a part of what's left: after one takes 20%, another's 20% is 20/80.
 fn pay_cohosts(edit pool: Span, cohosts: Cohosts) -> List<Payout> {
   claim result.sum(payout => payout.amount.units) + pool.amount().units == (old pool).amount().units
-  claim result.size == cohosts.size
-  claim every at, payout in result { payout.name == cohosts[at].name }
+  claim pays_cohosts(result, cohosts, (old pool).amount().units)
+  claim every index, payout in result { payout.name == cohosts[index].name }
 
+  spec cents = pool.amount().units
   var payouts = List<Payout>(), unassigned = whole
-  for cohost in cohosts {
+  for at, cohost in cohosts {
+    invariant unassigned == whole - cohosts[..at].sum(each => each.percent.units)
+    invariant pays_cohosts(payouts, cohosts[..at], cents)
+    invariant (pool.amount().units * whole - cents * unassigned).abs() <= at * whole
+
+    spec left = pool.amount().units
     part = cohost.percent.units
 
     // Once all 100% is assigned, any other co-host has 0%, and 0/0 isn't a fraction.
     var amount: Money = 0
     if part > 0 {
       amount = pool.deduct(Fraction { numerator: part, denominator: unassigned })
+      proof rounding_adds_under_a_cent(cents, left, amount.units, part, unassigned, at)
     }
 
     unassigned -= part
@@ -86,4 +102,28 @@ fn pay_cohosts(edit pool: Span, cohosts: Cohosts) -> List<Payout> {
   }
 
   payouts
+}
+
+proof fn rounding_adds_under_a_cent(
+  pool: Int,
+  left: Int,
+  cut: Int,
+  part: Int,
+  unassigned: Int,
+  slack: Int,
+) {
+  require 0 < part <= unassigned
+  require (left * whole - pool * unassigned).abs() <= slack * whole
+  require (cut * unassigned - left * part).abs() < unassigned
+
+  claim (cut * whole - pool * part).abs() < (slack + 1) * whole
+  claim ((left - cut) * whole - pool * (unassigned - part)).abs() < (slack + 1) * whole
+
+  drift = left * whole - pool * unassigned
+  error = cut * unassigned - left * part
+  prove unassigned * (cut * whole - pool * part) == part * drift + whole * error
+  prove unassigned * ((left - cut) * whole - pool * (unassigned - part))
+    == (unassigned - part) * drift - whole * error
+  prove (part * drift).abs() <= unassigned * slack * whole
+  prove ((unassigned - part) * drift).abs() <= unassigned * slack * whole
 }
