@@ -1,0 +1,141 @@
+// Compares the library with a slow model, which keeps every coin by itself, with its own cents.
+import ./gifts { Gift, Receipt, Terms, Viewer }
+import ./money { Money, Percent }
+import ./packs { Purchase }
+import ./sharing { Partner, Recipients }
+import ./wallet { NotEnoughCoins, SpendingOrder }
+
+type Few = Int where 0 <= it <= 12
+type SomeCoins = Int where 1 <= it <= 20
+type Price = Int where 1 <= it <= 2000
+type Rate = Int where 0 <= it <= 100
+
+data Pack { cents: Price, paid: Few, bonus: Few, tax: Rate, fee: Rate }
+
+// There are only a few deals, so that the same one comes up again.
+table Deal | creator: Str | app: Rate | agency: Rate | cohosts: [Int] {
+  alone    | "Mia"        | 50        | 0            | []
+  promoted | "Mia"        | 35        | 0            | []
+  rival    | "Leo"        | 50        | 0            | []
+  managed  | "Mia"        | 50        | 20           | [25, 10]
+  panel    | "Ana"        | 0         | 15           | [33, 33, 34, 0]
+}
+
+type Step = buy(Pack) | send(coins: SomeCoins, order: SpendingOrder, deal: Deal)
+
+data Coin { purchase: Int, is_bonus: Bool, cash: Int = 0, tax: Int = 0, fee: Int = 0 }
+
+fn rounded(cents: Int, part: Int, out_of: Int) -> Int {
+  if part == 0 { return 0 }
+  cents * part / out_of + if cents * part % out_of * 2 >= out_of { 1 } else { 0 }
+}
+
+// The cash, tax and fee of a pack's first coins.
+fn value_of_first(pack: Pack, coins: Int) -> (Int, Int, Int) {
+  cash = rounded(pack.cents, coins, pack.paid)
+  tax = rounded(cash, pack.tax, 100 + pack.tax)
+  (cash, tax, rounded(cash - tax, pack.fee, 100))
+}
+
+fn coins_of(pack: Pack, purchase: Int) -> List<Coin> {
+  paid = List.filled_by(pack.paid, at => {
+    (was, now) = (value_of_first(pack, at), value_of_first(pack, at + 1))
+    Coin { purchase, is_bonus: false, cash: now.0 - was.0, tax: now.1 - was.1, fee: now.2 - was.2 }
+  })
+
+  paid + List.filled(pack.bonus, Coin { purchase, is_bonus: true })
+}
+
+fn place_in_line(coin: Coin, order: SpendingOrder) -> (Bool, Int, Bool) {
+  match order {
+    :pack_by_pack => (false, coin.purchase, coin.is_bonus)
+    :paid_first => (coin.is_bonus, coin.purchase, false)
+    :bonus_first => (not coin.is_bonus, coin.purchase, false)
+  }
+}
+
+// What the app, the agency, each co-host and the creator are owed from all of a deal's proceeds.
+fn owed(proceeds: Int, deal: Deal) -> List<Int> {
+  app = rounded(proceeds, deal.app, 100)
+  var shares: List<Int> = [app, rounded(proceeds - app, deal.agency, 100)]
+  for at, percent in deal.cohosts {
+    shares.push(rounded(proceeds - shares.sum(), percent, 100 - deal.cohosts[..at].sum()))
+  }
+
+  shares + [proceeds - shares.sum()]
+}
+
+fn purchase_of(pack: Pack) -> Purchase {
+  Purchase {
+    store: "Store",
+    price: Money.units(if pack.paid == 0 { 0 } else { pack.cents }),
+    paid_coins: pack.paid,
+    bonus_coins: pack.bonus,
+    tax_percent: Percent(pack.tax),
+    store_fee_percent: Percent(pack.fee),
+  }
+}
+
+fn send(edit viewer: Viewer, coins: SomeCoins, order: SpendingOrder, deal: Deal) -> Receipt {
+  to = Recipients {
+    creator: deal.creator,
+    agency: if deal.agency > 0 {
+      Partner { name: "Agency", percent: Percent(deal.agency) }
+    } else {
+      none
+    },
+    cohosts: deal.cohosts.map(percent => Partner { name: "Co-host", percent: Percent(percent) }),
+  }
+
+  terms = Terms { spending_order: order, app_percent: Percent(deal.app) }
+  viewer.send(Gift { name: "Rose", coins, to }, terms)
+}
+
+fn expect_coins(receipt: Receipt, spent: [Coin]) {
+  lots = spent.chunks_by(coin => (coin.purchase, coin.is_bonus)).list()
+  expect receipt.draws.size == lots.size
+  for at, draw in receipt.draws {
+    lot = lots[at]
+    expect (draw.purchase_number, draw.kind == :bonus) == (lot[0].purchase, lot[0].is_bonus)
+    expect draw.coins == lot.size
+    expect draw.cash_value.units == lot.sum(coin => coin.cash)
+    expect draw.tax.units == lot.sum(coin => coin.tax)
+    expect draw.store_fee.units == lot.sum(coin => coin.fee)
+  }
+}
+
+fn cents_paid(receipt: Receipt) -> List<Int> {
+  shares = receipt.shares
+  first: List<Int> = [shares.app.units, shares.agency?.amount.units else 0]
+  first + shares.cohosts.map(cohost => cohost.amount.units) + [shares.creator.amount.units]
+}
+
+test "any history matches a model that follows each coin" (steps: List<Step>) {
+  var viewer = Viewer.new(), held = List<Coin>(), purchases = 0, proceeds = Map<Deal, Int>()
+  for step in steps {
+    match step {
+      :buy(pack) => {
+        viewer.buy(purchase_of(pack))
+        purchases += 1
+        held += coins_of(pack, purchases)
+      }
+      :send(coins, order, deal) if coins > held.size => {
+        expect send(edit viewer, coins, order, deal) fails NotEnoughCoins { .. }
+      }
+      :send(coins, order, deal) => {
+        receipt = send(edit viewer, coins, order, deal)
+        line = held.sorted_by(coin => place_in_line(coin, order))
+        held = copy line[coins..]
+        expect_coins(receipt, line[..coins])
+
+        before = proceeds.get(deal) else 0
+        after = before + line[..coins].sum(coin => coin.cash - coin.tax - coin.fee)
+        proceeds[deal] = after
+        (was, now) = (owed(before, deal), owed(after, deal))
+        expect cents_paid(receipt) == List.filled_by(now.size, at => now[at] - was[at])
+      }
+    }
+
+    expect viewer.wallet.coins == held.size
+  }
+}
