@@ -1,6 +1,7 @@
 // The library's entry point. A Viewer buys coins and sends gifts, and gets a Receipt for each gift.
 pub module
 
+import json { Json }
 import ./money { Money, Percent, Span }
 import ./packs { Coins, Draw, Purchase }
 import ./sharing { Recipients, Shares }
@@ -29,6 +30,8 @@ pub type Receipt {
   claim @tax.units == @draws.sum(draw => draw.tax.units)
   claim @store_fees.units == @draws.sum(draw => draw.store_fee.units)
   claim every draw in @draws { draw.is_sound() }
+
+pub Receipt is Json
 
 // Gifts with the same Deal are shared in the same way, so they're rounded as one running total.
 data Deal { app_percent: Percent, to: Recipients }

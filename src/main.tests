@@ -1,0 +1,105 @@
+// These tests run the real main on a simulated machine.
+import server/scenarios { CommandResult, run_command }
+
+const galaxy: Str = embed "../examples/galaxy.json"
+
+fn with_tool(scene: fn()) {
+  scenarios.run(main, autostart: false, files: [("galaxy.json", galaxy)], scene)
+}
+
+fn history_of(events: Str) -> Text {
+  `{"terms": {"spending_order": "paid_first", "app_percent": 50}, "events": [` + events + "]}"
+}
+
+fn expect_refused(events: Str, message: Str) {
+  expect run_command("", input: history_of(events))
+    == CommandResult { exit_code: 1, stderr: "gift-trace: {message}\n" }
+}
+
+test "receipts can be printed as JSON" with scenarios {
+  expected = `[{"gift":"Galaxy","coins":1600,"draws":[`
+    + `{"purchase_number":1,"store":"Phone store","kind":"paid","coins":1000,`
+    + `"cash_value":12.00,"tax":2.00,"store_fee":3.00},`
+    + `{"purchase_number":1,"store":"Phone store","kind":"bonus","coins":100,`
+    + `"cash_value":0.00,"tax":0.00,"store_fee":0.00},`
+    + `{"purchase_number":2,"store":"Web","kind":"paid","coins":500,`
+    + `"cash_value":5.00,"tax":0.00,"store_fee":0.20}],`
+    + `"cash_value":17.00,"tax":2.00,"store_fees":3.20,"shares":{"app":5.90,`
+    + `"agency":{"name":"Starlight","amount":1.18},"cohosts":[{"name":"Leo","amount":1.18}],`
+    + `"creator":{"name":"Mia","amount":3.54}}}]`
+  printed = CommandResult { stdout: "{json.pretty(expected)}\n" }
+  with_tool(() => {
+    expect run_command("galaxy.json") == printed
+    expect run_command("", input: galaxy) == printed
+  })
+}
+
+test "a gift can't spend coins that are bought after it" with scenarios {
+  with_tool(
+    () => expect_refused(
+      `{"type": "purchase", "store": "Reward", "bonus_coins": 2},`
+        + `{"type": "gift", "name": "Rose", "coins": 1, "to": {"creator": "Mia"}},`
+        + `{"type": "gift", "name": "Tulip", "coins": 2, "to": {"creator": "Mia"}},`
+        + `{"type": "purchase", "store": "Reward", "bonus_coins": 9}`,
+      `"events[2]": the gift costs 2 coins, but the viewer has 1`,
+    )
+  )
+}
+
+table BadPurchase | fields: Str                       | message: Str {
+  part_cent       | `"price": 0.999, "paid_coins": 1` | `.price": must have at most 2 digits after the point`
+  negative        | `"price": -1, "paid_coins": 1`    | `.price": must be at least 0`
+  no_coins        | `"price": 1, "bonus_coins": 5`    | `": a purchase with a price needs paid_coins`
+  no_price        | `"paid_coins": 1`                 | `": paid_coins need a price, and free coins are bonus_coins`
+  owed_coins      | `"bonus_coins": -1`               | `.bonus_coins": must be at least 0`
+  large_fee       | `"store_fee_percent": 101`        | `.store_fee_percent": must be 0 to 100`
+}
+
+test "a purchase that makes no sense is refused" with scenarios {
+  bad = each(BadPurchase.all)
+  with_tool(
+    () => expect_refused(
+      `{"type": "purchase", "store": "Web", ` + bad.fields + "}",
+      `"events[0]` + bad.message,
+    )
+  )
+}
+
+test "a gift that makes no sense is refused" with scenarios {
+  with_tool(() => {
+    expect_refused(
+      `{"type": "gift", "name": "Rose", "coins": 0, "to": {"creator": "Mia"}}`,
+      `"events[0].coins": must be at least 1`,
+    )
+    expect_refused(
+      `{"type": "gift", "name": "Rose", "coins": 1, "to": {"creator": "Mia", "cohosts": [`
+        + `{"name": "Leo", "percent": 60}, {"name": "Ana", "percent": 40.0001}]}}`,
+      `"events[0].to.cohosts": the co-hosts' percents add up to more than 100`,
+    )
+  })
+}
+
+test "purchases that can't be added up are refused" with scenarios {
+  huge = `{"type": "purchase", "store": "Reward", "bonus_coins": 9223372036854775807}`
+  with_tool(
+    () => expect_refused(
+      "{huge}, {huge}",
+      `"events[1]": the purchases add up to more coins or money than can be counted`,
+    )
+  )
+}
+
+test "a misspelled fee isn't taken as no fee" with scenarios {
+  with_tool(() => {
+    result = run_command("", input: galaxy.replace("store_fee_percent", "store_fee_precent"))
+    expect result.exit_code == 1 and result.stdout == ""
+    expect result.stderr.contains("Did you mean store_fee_percent?")
+  })
+}
+
+test "a missing file exits with 2" with scenarios {
+  with_tool(() => {
+    expect run_command("x")
+      == CommandResult { exit_code: 2, stderr: "gift-trace: \"x\": no such file or folder\n" }
+  })
+}
