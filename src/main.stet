@@ -4,13 +4,15 @@ import io
 import json
 import system
 import ./history { History }
+import ./report
 
 // Shows where the money behind each of a viewer's gifts goes.
 data Options {
   file: cli.File?,  // the viewer's history, as JSON (standard input if it's left out)
+  as_json: Bool,    // print the receipts as JSON
 }
 
-Options is cli.Cli { file as "FILE" }
+Options is cli.Cli { file as "FILE", as_json as "--json" }
 
 fn main() -> u8 {
   options = cli.read<Options>("gift-trace") catch e { return cli.report(e) }
@@ -21,7 +23,12 @@ fn main() -> u8 {
   // The reading is strict, so that a misspelled fee is refused and isn't taken as no fee.
   receipts = json.decode_strict<History>(input).receipts() catch e { return report_error(1, "{e}") }
 
-  output = "{json.pretty(json.encode(receipts))}\n"
+  output = if options.as_json {
+    "{json.pretty(json.encode(receipts))}\n"
+  } else {
+    receipts.map(receipt => report.text(receipt)).join("\n")
+  }
+
   io.write_stdout(output) catch e { return report_error(3, "the output is incomplete: {e}") }
   0
 }

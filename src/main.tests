@@ -16,6 +16,29 @@ fn expect_refused(events: Str, message: Str) {
     == CommandResult { exit_code: 1, stderr: "gift-trace: {message}\n" }
 }
 
+test "a receipt shows the coins that were spent, and who gets the money" with scenarios {
+  expected = """
+    Galaxy, 1,600 coins: Mia gets 3.54 of the 17.00 paid (20.8%)
+
+    Purchase        Kind   Coins   Cash   Tax  Store fee
+    #1 Phone store  paid   1,000  12.00  2.00       3.00
+    #1 Phone store  bonus    100   0.00  0.00       0.00
+    #2 Web          paid     500   5.00  0.00       0.20
+
+    Tax                 2.00
+    Store fees          3.20
+    App                 5.90
+    Agency: Starlight   1.18
+    Co-host: Leo        1.18
+    Creator: Mia        3.54
+    Cash value         17.00
+
+    """
+  with_tool(() => {
+    expect run_command("galaxy.json") == CommandResult { stdout: expected }
+  })
+}
+
 test "receipts can be printed as JSON" with scenarios {
   expected = `[{"gift":"Galaxy","coins":1600,"draws":[`
     + `{"purchase_number":1,"store":"Phone store","kind":"paid","coins":1000,`
@@ -29,8 +52,8 @@ test "receipts can be printed as JSON" with scenarios {
     + `"creator":{"name":"Mia","amount":3.54}}}]`
   printed = CommandResult { stdout: "{json.pretty(expected)}\n" }
   with_tool(() => {
-    expect run_command("galaxy.json") == printed
-    expect run_command("", input: galaxy) == printed
+    expect run_command("--json galaxy.json") == printed
+    expect run_command("--json", input: galaxy) == printed
   })
 }
 
