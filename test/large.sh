@@ -1,0 +1,36 @@
+#!/bin/sh
+# Runs a long history through the built program, and checks that the printed shares add up to
+# every cent that was paid.
+set -eu
+
+packs=${PACKS:-50000}
+
+# Each pack has 77 coins. Small gifts to many creators spend 40 for each pack, and then one gift
+# with a thousand co-hosts spends the rest.
+awk -v packs="$packs" 'BEGIN {
+  print "{\"terms\": {\"spending_order\": \"bonus_first\", \"app_percent\": 47.5}, \"events\": ["
+  for (i = 0; i < packs; i++) {
+    printf "{\"type\": \"purchase\", \"store\": \"Store\", \"price\": 0.99, \"paid_coins\": 70, "
+    printf "\"bonus_coins\": 7, \"tax_percent\": 8.875, \"store_fee_percent\": %d},\n", i % 31
+  }
+  for (i = 0; i < packs; i++) {
+    printf "{\"type\": \"gift\", \"name\": \"Rose\", \"coins\": 40, \"to\": {\"creator\": "
+    printf "\"c%d\", \"agency\": {\"name\": \"a\", \"percent\": 15}}},\n", i % 20000
+  }
+  printf "{\"type\": \"gift\", \"name\": \"Lion\", \"coins\": %d, ", packs * 37
+  printf "\"to\": {\"creator\": \"c\", \"cohosts\": ["
+  for (i = 0; i < 1000; i++) printf "%s{\"name\": \"h%d\", \"percent\": 0.07}", i ? ", " : "", i
+  print "]}}]}"
+}' > history.json
+
+"$PROGRAM" history.json > receipts
+
+cents=$(awk '/^(Tax|Store fees|App|Agency:|Co-host:|Creator:) / {
+  gsub(/[.,]/, "", $NF)
+  total += $NF
+} END { printf "%d", total }' receipts)
+
+if [ "$cents" != $((packs * 99)) ]; then
+  echo "the shares add up to $cents cents, but $((packs * 99)) were paid"
+  exit 1
+fi
