@@ -6,7 +6,7 @@ import ./money { Money, Percent, Span }
 import ./packs { Coins, Draw, Purchase }
 import ./sharing { Recipients, Shares }
 import ./wallet {
-  NotEnoughCoins, SpendingOrder, TotalTooLarge, Wallet, accounts_for, follows_order,
+  NotEnoughCoins, SpendingOrder, TotalTooLarge, Wallet, accounts_for, adds_purchase, follows_order,
 }
 
 // The app's terms. Its percent is of what's left after tax and the store's fee.
@@ -42,7 +42,9 @@ pub fn Viewer.new() -> Viewer { Viewer { wallet: Wallet.new(), proceeds_so_far: 
 
 // Call `buy` and `send` in the order that things happened, so that a gift can't spend later coins.
 pub fn Viewer.buy(edit self, purchase: Purchase) fails TotalTooLarge {
+  claim succeeds == (old @wallet).has_room_for(purchase)
   claim if fails { identical(self, old self) }
+  claim if succeeds { adds_purchase(purchase, old @wallet, @wallet) }
 
   @wallet.buy(purchase)
 }

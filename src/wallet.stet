@@ -87,26 +87,31 @@ pub fn Wallet.new() -> Wallet {
   Wallet {}
 }
 
-pub fn Wallet.buy(edit self, purchase: Purchase) fails TotalTooLarge {
-  claim fails
-    == (old @coins + purchase.paid_coins + purchase.bonus_coins > Int.max_value()
-      or old @total_paid.units + purchase.price.units > Int.max_value())
-  claim if fails { identical(self, old self) }
+pub spec fn Wallet.has_room_for(self, purchase: Purchase) -> Bool {
+  @coins + purchase.paid_coins + purchase.bonus_coins <= Int.max_value()
+    and @total_paid.units + purchase.price.units <= Int.max_value()
+}
 
-  // The purchase gets a number of its own, which holds all of its coins and its whole price.
-  claim if succeeds {
-    @purchase_count == old @purchase_count + 1
-      and coins_left(@lots(), @purchase_count, :paid) == purchase.paid_coins
-      and coins_left(@lots(), @purchase_count, :bonus) == purchase.bonus_coins
-      and cash_left(@lots(), @purchase_count) == purchase.price.units
-  }
-
-  claim every number: Int, kind: CoinKind {
-    if number != @purchase_count {
-      coins_left(@lots(), number, kind) == coins_left(old @lots(), number, kind)
-        and cash_left(@lots(), number) == cash_left(old @lots(), number)
+// The purchase has the next number, which holds all of its coins and its whole price, and the
+// other purchases are left as they were.
+pub spec fn adds_purchase(purchase: Purchase, before: Wallet, after: Wallet) -> Bool {
+  added = after.purchase_count
+  added == before.purchase_count + 1
+    and coins_left(after.lots(), added, :paid) == purchase.paid_coins
+    and coins_left(after.lots(), added, :bonus) == purchase.bonus_coins
+    and cash_left(after.lots(), added) == purchase.price.units
+    and every number: Int, kind: CoinKind {
+      if number != added {
+        coins_left(after.lots(), number, kind) == coins_left(before.lots(), number, kind)
+          and cash_left(after.lots(), number) == cash_left(before.lots(), number)
+      }
     }
-  }
+}
+
+pub fn Wallet.buy(edit self, purchase: Purchase) fails TotalTooLarge {
+  claim succeeds == (old self).has_room_for(purchase)
+  claim if fails { identical(self, old self) }
+  claim if succeeds { adds_purchase(purchase, old self, self) }
 
   // Every other total is a part of one of these, so none of them can overflow later.
   coins = @coins.checked_add(purchase.paid_coins)?.checked_add(purchase.bonus_coins)
