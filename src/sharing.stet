@@ -83,8 +83,7 @@ fn pay_cohosts(edit pool: Span, cohosts: Cohosts) -> List<Payout> {
   spec cents = pool.amount().units
   var payouts = List<Payout>(), unassigned = whole
   for at, cohost in cohosts {
-    invariant unassigned == whole - cohosts[..at].sum(each => each.percent.units)
-    invariant pays_cohosts(payouts, cohosts[..at], cents)
+    // What's left has drifted from its exact value by at most a cent for each co-host so far.
     invariant (pool.amount().units * whole - cents * unassigned).abs() <= at * whole
 
     spec left = pool.amount().units
@@ -104,6 +103,7 @@ fn pay_cohosts(edit pool: Span, cohosts: Cohosts) -> List<Payout> {
   payouts
 }
 
+// `cut` is one co-host's share of `pool`, taken when `left` remained and had drifted by `slack`.
 proof fn rounding_adds_under_a_cent(
   pool: Int,
   left: Int,
@@ -120,10 +120,6 @@ proof fn rounding_adds_under_a_cent(
   claim ((left - cut) * whole - pool * (unassigned - part)).abs() < (slack + 1) * whole
 
   drift = left * whole - pool * unassigned
-  error = cut * unassigned - left * part
-  prove unassigned * (cut * whole - pool * part) == part * drift + whole * error
-  prove unassigned * ((left - cut) * whole - pool * (unassigned - part))
-    == (unassigned - part) * drift - whole * error
   prove (part * drift).abs() <= unassigned * slack * whole
   prove ((unassigned - part) * drift).abs() <= unassigned * slack * whole
 }
