@@ -17,3 +17,17 @@
 4. The shares on a receipt add up to the gift's cash value exactly, and none is negative.
 5. Spending a whole pack accounts for its full price, with no cent lost to rounding.
 6. Rounding can't eat a creator's share: many small gifts pay everyone what one large gift would.
+
+## Other rules
+- All amounts are in one currency, with two decimal places. A price with more is refused.
+- A percent is from 0 to 100, with up to four decimal places. A gift's co-hosts can't have more than
+  100 between them.
+- A price needs paid coins, and paid coins need a price. A gift costs at least one coin.
+- A history with an unknown field, or an event that's refused, prints no receipts at all. The
+  message names the event by its index, counting from 0.
+- A purchase is refused if the coins held, or all the cents paid, would pass 2^63 - 1.
+- A running total belongs to one viewer and one exact deal: the same app percent, and the same
+  names and percents in the same order. Rule 6 holds within that.
+- A paid coin that's worth less than a cent may have a cash value of 0.00. A later coin of its pack
+  makes that up.
+- Coins don't expire, and there are no refunds.
