@@ -83,7 +83,7 @@ For every call of the library that returns:
 - Tax, store fees and the shares add up to the gift's cash value exactly. None can be negative.
 - Once a pack's paid coins are spent, their cash values have added up to its full price.
 - The app and the agency get their percents to within a cent. So does the first co-host, and each
-  later co-host may be one cent further off than the one before.
+  later co-host gets one more cent of leeway than the one before.
 - Within one pack's coins, the cash, tax and fee follow the rounding above.
 
 ## What's only tested
