@@ -1,5 +1,6 @@
 // These tests run the real main on a simulated machine.
 import server/scenarios { CommandResult, run_command }
+import ./gifts { Receipt }
 
 const galaxy: Str = embed "../examples/galaxy.json"
 
@@ -7,8 +8,8 @@ fn with_tool(scene: fn()) {
   scenarios.run(main, autostart: false, files: [("galaxy.json", galaxy)], scene)
 }
 
-fn history_of(events: Str) -> Text {
-  `{"terms": {"spending_order": "paid_first", "app_percent": 50}, "events": [` + events + "]}"
+fn history_of(events: Str, order: Str = "paid_first") -> Text {
+  `{"terms": {"spending_order": "` + order + `", "app_percent": 50}, "events": [` + events + "]}"
 }
 
 fn expect_refused(events: Str, message: Str) {
@@ -54,6 +55,75 @@ test "receipts can be printed as JSON" with scenarios {
   with_tool(() => {
     expect run_command("--json galaxy.json") == printed
     expect run_command("--json", input: galaxy) == printed
+  })
+}
+
+// A pack with bonus coins, a second pack, and then two gifts. Each order spends them differently.
+fn two_gifts(order: Str) -> Text {
+  history_of(
+    `{"type": "purchase", "store": "Phone", "price": 4, "paid_coins": 2, "bonus_coins": 1},`
+      + `{"type": "purchase", "store": "Web", "price": 1, "paid_coins": 1},`
+      + `{"type": "gift", "name": "Tulip", "coins": 1, "to": {"creator": "Mia"}},`
+      + `{"type": "gift", "name": "Rose", "coins": 2, "to": {"creator": "Leo"}}`,
+    order,
+  )
+}
+
+test "several receipts are printed oldest first, with a blank line between them" with scenarios {
+  expected = """
+    Tulip, 1 coin: Mia gets 1.00 of the 2.00 paid (50.0%)
+
+    Purchase  Kind  Coins  Cash   Tax  Store fee
+    #1 Phone  paid      1  2.00  0.00       0.00
+
+    Tax           0.00
+    Store fees    0.00
+    App           1.00
+    Creator: Mia  1.00
+    Cash value    2.00
+
+    Rose, 2 coins: Leo gets 1.50 of the 3.00 paid (50.0%)
+
+    Purchase  Kind  Coins  Cash   Tax  Store fee
+    #1 Phone  paid      1  2.00  0.00       0.00
+    #2 Web    paid      1  1.00  0.00       0.00
+
+    Tax           0.00
+    Store fees    0.00
+    App           1.50
+    Creator: Leo  1.50
+    Cash value    3.00
+
+    """
+  with_tool(() => {
+    expect run_command("", input: two_gifts("paid_first")) == CommandResult { stdout: expected }
+  })
+}
+
+table Spending | printed: Str {
+  pack_by_pack | "Tulip: #1 1 paid; Rose: #1 1 paid, #1 1 bonus"
+  paid_first   | "Tulip: #1 1 paid; Rose: #1 1 paid, #2 1 paid"
+  bonus_first  | "Tulip: #1 1 bonus; Rose: #1 2 paid"
+}
+
+fn coins_spent(receipt: Receipt) -> Text {
+  draws = receipt.draws.map(draw => "#{draw.purchase_number} {draw.coins} {draw.kind.name}")
+  "{receipt.gift}: {draws.join(", ")}"
+}
+
+test "coins are spent in the history's spending order" with scenarios {
+  order = each(Spending.all)
+  with_tool(() => {
+    result = run_command("--json", input: two_gifts(order.name))
+    receipts = json.decode<List<Receipt>>(result.stdout)
+    expect receipts.map(receipt => coins_spent(receipt)).join("; ") == order.printed
+  })
+}
+
+test "a history with no gifts has no receipts" with scenarios {
+  with_tool(() => {
+    expect run_command("", input: history_of("")) == CommandResult {}
+    expect run_command("--json", input: history_of("")) == CommandResult { stdout: "[]\n" }
   })
 }
 
@@ -124,5 +194,12 @@ test "a missing file exits with 2" with scenarios {
   with_tool(() => {
     expect run_command("x")
       == CommandResult { exit_code: 2, stderr: "gift-trace: \"x\": no such file or folder\n" }
+  })
+}
+
+test "a wrong option exits with 2" with scenarios {
+  with_tool(() => {
+    expect run_command("--xml galaxy.json")
+      == CommandResult { exit_code: 2, stderr: "gift-trace: unknown option --xml (see --help)\n" }
   })
 }

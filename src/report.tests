@@ -1,6 +1,6 @@
 import ./gifts { Gift, Terms, Viewer }
 import ./packs { Purchase }
-import ./sharing { Recipients }
+import ./sharing { Partner, Recipients }
 
 fn report_of(purchase: Purchase, gift: Str, creator: Str) -> Text {
   var viewer = Viewer.new()
@@ -34,4 +34,33 @@ test "a name can't add a line to a receipt" {
   forged = "x\nApp  0.00"
   report = report_of(Purchase { store: forged, price: 1, paid_coins: 1 }, forged, forged)
   expect report.lines().size == 10
+}
+
+test "each co-host has a line, in order, and no partner's name can add another" {
+  var viewer = Viewer.new()
+  viewer.buy(Purchase { store: "Web", price: 10, paid_coins: 1 })
+  to = Recipients {
+    creator: "Mia",
+    agency: Partner { name: "a\nb", percent: 10 },
+    cohosts: [Partner { name: "Leo", percent: 20 }, Partner { name: "c\nd", percent: 30 }],
+  }
+
+  terms = Terms { spending_order: :paid_first, app_percent: 0 }
+  expect shares_table(viewer.send(Gift { name: "Rose", coins: 1, to }, terms)) == """
+    Tax            0.00
+    Store fees     0.00
+    App            0.00
+    Agency: a\u{fffd}b    1.00
+    Co-host: Leo   1.80
+    Co-host: c\u{fffd}d   2.70
+    Creator: Mia   4.50
+    Cash value    10.00
+
+    """
+}
+
+test "the creator's percent is rounded to the nearest tenth" {
+  expect percent_of(2, 3) == "66.7"
+  expect percent_of(1, 3) == "33.3"
+  expect percent_of(0.01, 20) == "0.1"
 }
