@@ -75,6 +75,50 @@ test "gifts to one creator don't shift the odd cents of another" {
   expect (mia, leo) == (0.25, 0.25)
 }
 
+const usual = Recipients {
+  creator: "Mia",
+  agency: Partner { name: "Starlight", percent: 20 },
+  cohosts: [Partner { name: "Leo", percent: 25 }, Partner { name: "Ana", percent: 10 }],
+}
+
+test "a deal that differs in any one way has its own running total" {
+  (leo, ana) = (usual.cohosts[0], usual.cohosts[1])
+  (other_terms, other) = each(
+    (Terms { ..terms, app_percent: 50.0001 }, usual),
+    (terms, Recipients { ..usual, creator: "Zoe" }),
+    (terms, Recipients { ..usual, agency: none }),
+    (terms, Recipients { ..usual, agency: Partner { name: "Moonlight", percent: 20 } }),
+    (terms, Recipients { ..usual, agency: Partner { name: "Starlight", percent: 20.0001 } }),
+    (terms, Recipients { ..usual, cohosts: [leo] }),
+    (terms, Recipients { ..usual, cohosts: [ana, leo] }),
+    (terms, Recipients { ..usual, cohosts: [leo, Partner { ..ana, name: "Zoe" }] }),
+    (terms, Recipients { ..usual, cohosts: [leo, Partner { ..ana, percent: 10.0001 }] }),
+  )
+
+  // With one total for both deals, the app would get the cent of every gift to the first.
+  var viewer = Viewer.new(), app: Money = 0, mia: Money = 0
+  viewer.buy(Purchase { store: "Web", price: 4, paid_coins: 400 })
+  for _ in 0..200 {
+    shares = viewer.send(Gift { name: "Rose", coins: 1, to: usual }, terms).shares
+    app += shares.app
+    mia += shares.creator.amount
+    _ = viewer.send(Gift { name: "Rose", coins: 1, to: other }, other_terms)
+  }
+
+  expect (app, mia) == (1, 0.52)
+}
+
+test "a running total is kept when the gift, the pack and the spending order change" {
+  var viewer = Viewer.new(), mia: Money = 0
+  for order in SpendingOrder.all {
+    viewer.buy(Purchase { store: order.name, price: 0.01, paid_coins: 1 })
+    gift = Gift { name: order.name, coins: 1, to: Recipients { creator: "Mia" } }
+    mia += viewer.send(gift, Terms { ..terms, spending_order: order }).shares.creator.amount
+  }
+
+  expect mia == 0.01
+}
+
 test "the largest pack is traced to the cent" {
   most = Int.max_value()
   var viewer = Viewer.new()

@@ -17,6 +17,8 @@ table Deal | creator: Str | app: Rate | agency: Rate | cohosts: [Int] {
   alone    | "Mia"        | 50        | 0            | []
   promoted | "Mia"        | 35        | 0            | []
   rival    | "Leo"        | 50        | 0            | []
+  signed   | "Mia"        | 50        | 20           | []
+  hosted   | "Mia"        | 50        | 0            | [25, 10]
   managed  | "Mia"        | 50        | 20           | [25, 10]
   panel    | "Ana"        | 0         | 15           | [33, 33, 34, 0]
 }
@@ -65,9 +67,9 @@ fn owed(proceeds: Int, deal: Deal) -> List<Int> {
   shares + [proceeds - shares.sum()]
 }
 
-fn purchase_of(pack: Pack) -> Purchase {
+fn purchase_of(pack: Pack, number: Int) -> Purchase {
   Purchase {
-    store: "Store",
+    store: "Store {number}",
     price: Money.units(if pack.paid == 0 { 0 } else { pack.cents }),
     paid_coins: pack.paid,
     bonus_coins: pack.bonus,
@@ -97,6 +99,7 @@ fn expect_coins(receipt: Receipt, spent: [Coin]) {
   for at, draw in receipt.draws {
     lot = lots[at]
     expect (draw.purchase_number, draw.kind == :bonus) == (lot[0].purchase, lot[0].is_bonus)
+    expect draw.store == "Store {lot[0].purchase}"
     expect draw.coins == lot.size
     expect draw.cash_value.units == lot.sum(coin => coin.cash)
     expect draw.tax.units == lot.sum(coin => coin.tax)
@@ -115,8 +118,8 @@ test "any history matches a model that follows each coin" (steps: List<Step>) {
   for step in steps {
     match step {
       :buy(pack) => {
-        viewer.buy(purchase_of(pack))
         purchases += 1
+        viewer.buy(purchase_of(pack, purchases))
         held += coins_of(pack, purchases)
       }
       :send(coins, order, deal) if coins > held.size => {
