@@ -2,6 +2,7 @@
 pub module
 
 import json { Json }
+import ./ledger { are_traced }
 import ./money { Money, Percent, Span }
 import ./packs { Coins, Draw, Purchase }
 import ./sharing { Recipients, Shares }
@@ -59,6 +60,14 @@ pub fn Viewer.send(edit self, gift: Gift, terms: Terms) -> Receipt fails NotEnou
 
   claim if succeeds {
     follows_order(result.draws, @wallet.lots(), terms.spending_order)
+  }
+
+  // The receipt's draws go on from the earlier ones, each with its own purchase's store, and its
+  // coins' part of that purchase's price, tax and fee.
+  claim if succeeds {
+    @wallet.ledger.purchases() == old @wallet.ledger.purchases()
+      and @wallet.ledger.draws() == old @wallet.ledger.draws() + result.draws
+      and are_traced(@wallet.ledger.draws(), @wallet.ledger.purchases())
   }
 
   claim if succeeds { result.shares.follow(terms.app_percent, gift.to) }

@@ -19,6 +19,10 @@ pub fn Fraction.percent(percent: Percent) -> Fraction {
 
 // The whole number that's nearest to `cents * numerator / denominator`. A half goes up.
 pub spec fn nearest(cents: Int, numerator: Int, denominator: Int) -> Int {
+  claim if cents >= 0 and numerator >= 0 and denominator > 0 {
+    -denominator < 2 * (result * denominator - cents * numerator) <= denominator
+  }
+
   if denominator <= 0 { 0 } else { (2 * cents * numerator + denominator) / (2 * denominator) }
 }
 

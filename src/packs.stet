@@ -18,6 +18,24 @@ pub data Purchase {
   where price == 0 or paid_coins > 0, "a purchase with a price needs paid_coins",
     price > 0 or paid_coins == 0, "paid_coins need a price, and free coins are bonus_coins"
 
+pub spec fn Purchase.coins_of(self, kind: CoinKind) -> Int {
+  if kind == :paid { @paid_coins } else { @bonus_coins }
+}
+
+// The cash, tax and store fee that a pack's first coins of one kind stand for, in cents.
+pub spec fn Purchase.cash_of_first(self, coins: Int, kind: CoinKind) -> Int {
+  if kind == :bonus { 0 } else { nearest(@price.units, coins, @paid_coins) }
+}
+
+pub spec fn Purchase.tax_of_first(self, coins: Int, kind: CoinKind) -> Int {
+  nearest(@cash_of_first(coins, kind), @tax_percent.units, whole + @tax_percent.units)
+}
+
+pub spec fn Purchase.fee_of_first(self, coins: Int, kind: CoinKind) -> Int {
+  without_tax = @cash_of_first(coins, kind) - @tax_of_first(coins, kind)
+  nearest(without_tax, @store_fee_percent.units, whole)
+}
+
 // Coins that were spent together from one lot, and the cash behind them.
 pub data Draw {
   purchase_number: Int,  // The viewer's first purchase is 1.
@@ -32,6 +50,29 @@ pub data Draw {
 // Tax and the fee come out of the cash, and a bonus coin has none.
 pub spec fn Draw.is_sound(self) -> Bool {
   @tax.units + @store_fee.units <= @cash_value.units and (@kind == :paid or @cash_value == 0)
+}
+
+// Whether these are the purchase's next coins after `spent` of their kind. Each amount is what a
+// running total grew by, so no cent is lost between one draw and the next.
+pub spec fn Draw.comes_from(self, purchase: Purchase, spent: Int) -> Bool {
+  end = spent + @coins
+  @store == purchase.store
+    and 0 <= spent < end <= purchase.coins_of(@kind)
+    and @cash_value.units
+      == purchase.cash_of_first(end, @kind) - purchase.cash_of_first(spent, @kind)
+    and @tax.units == purchase.tax_of_first(end, @kind) - purchase.tax_of_first(spent, @kind)
+    and @store_fee.units == purchase.fee_of_first(end, @kind) - purchase.fee_of_first(spent, @kind)
+}
+
+// However it's rounded, the cash is less than a cent from these coins' part of the price, and so
+// are the tax and the fee from their percents of that cash without its tax.
+pub spec fn Draw.is_fair_part_of(self, purchase: Purchase) -> Bool {
+  (cash, tax, fee) = (@cash_value.units, @tax.units, @store_fee.units)
+  with_tax = whole + purchase.tax_percent.units
+  (@kind == :bonus
+      or (cash * purchase.paid_coins - purchase.price.units * @coins).abs() < purchase.paid_coins)
+    and (tax * with_tax - cash * purchase.tax_percent.units).abs() < with_tax
+    and (fee * whole - (cash - tax) * purchase.store_fee_percent.units).abs() < whole
 }
 
 // The paid coins of one purchase, or its bonus coins.
@@ -58,18 +99,7 @@ pub fn Lot.coins(self) -> Coins {
 
 pub fn Lot.coins_left(self) -> Coins { @coins() - @spent }
 
-// The cash, tax and store fee that a lot's spent coins stand for, in cents.
-pub spec fn Lot.cash_spent(self) -> Int {
-  if @kind == :bonus { 0 } else { nearest(@purchase.price.units, @spent, @purchase.paid_coins) }
-}
-
-pub spec fn Lot.tax_spent(self) -> Int {
-  nearest(@cash_spent(), @purchase.tax_percent.units, whole + @purchase.tax_percent.units)
-}
-
-pub spec fn Lot.fee_spent(self) -> Int {
-  nearest(@cash_spent() - @tax_spent(), @purchase.store_fee_percent.units, whole)
-}
+pub spec fn Lot.cash_spent(self) -> Int { @purchase.cash_of_first(@spent, @kind) }
 
 // The cents of the price that no spent coin has accounted for yet.
 pub spec fn Lot.cash_left(self) -> Int {
@@ -81,14 +111,11 @@ pub fn Lot.spend(edit self, coins: Coins) -> Draw {
   require 1 <= coins <= @coins_left()
 
   claim self == Lot { ..old self, spent: old @spent + coins }
-  claim result.purchase_number == @purchase_number and result.store == @purchase.store
-  claim result.kind == @kind and result.coins == coins
-
-  // Each amount is what a running total grew by, so no cent is lost between one draw and the next.
-  claim result.cash_value.units == @cash_spent() - (old self).cash_spent()
-  claim result.tax.units == @tax_spent() - (old self).tax_spent()
-  claim result.store_fee.units == @fee_spent() - (old self).fee_spent()
-
+  claim result.purchase_number == @purchase_number
+    and result.kind == @kind
+    and result.coins == coins
+  claim result.comes_from(@purchase, old @spent)
+  claim result.is_fair_part_of(@purchase)
   claim result.is_sound()
   claim if @coins_left() == 0 { @cash_left() == 0 }
 

@@ -1,6 +1,7 @@
 // The coins that a viewer holds, and which of them are spent next.
 pub module
 
+import ./ledger { Ledger, cash_drawn, coins_drawn, only_if }
 import ./money { Money }
 import ./packs { CoinKind, Coins, Draw, Lot, Purchase }
 
@@ -32,10 +33,22 @@ pub type Wallet {
   pub readonly purchase_count: Int = 0,
   pub readonly coins: Coins = 0,
   pub readonly total_paid: Money = 0,
+  pub readonly ledger: Ledger = Ledger.new(),
 }
   claim is_queue(@paid.items(), :paid, @purchase_count)
   claim is_queue(@bonus.items(), :bonus, @purchase_count)
   claim @coins == @lots().sum(lot => lot.coins_left())
+  claim @purchase_count == @ledger.purchases().size
+  claim match_ledger(@paid.items(), @ledger.purchases(), @ledger.draws())
+  claim match_ledger(@bonus.items(), @ledger.purchases(), @ledger.draws())
+
+spec fn match_ledger(lots: [Lot], purchases: [Purchase], draws: [Draw]) -> Bool {
+  every lot in lots {
+    1 <= lot.purchase_number <= purchases.size
+      and lot.purchase == purchases[lot.purchase_number - 1]
+      and lot.spent == coins_drawn(draws, lot.purchase_number, lot.kind)
+  }
+}
 
 spec fn is_queue(lots: [Lot], kind: CoinKind, purchase_count: Int) -> Bool {
   (every lot in lots {
@@ -58,18 +71,6 @@ pub spec fn cash_left(lots: [Lot], number: Int) -> Int {
   lots.sum(lot => only_if(lot.purchase_number == number, lot.cash_left()))
 }
 
-pub spec fn coins_drawn(draws: [Draw], number: Int, kind: CoinKind) -> Int {
-  draws.sum(draw => only_if(draw.purchase_number == number and draw.kind == kind, draw.coins))
-}
-
-pub spec fn cash_drawn(draws: [Draw], number: Int) -> Int {
-  draws.sum(draw => only_if(draw.purchase_number == number, draw.cash_value.units))
-}
-
-spec fn only_if(counts: Bool, amount: Int) -> Int {
-  if counts { amount } else { 0 }
-}
-
 // Whether the order lets a draw be made while these other coins are in the wallet.
 pub spec fn is_in_turn(draw: Draw, number: Int, kind: CoinKind, order: SpendingOrder) -> Bool {
   if draw.kind == kind { return draw.purchase_number <= number }
@@ -83,6 +84,8 @@ pub spec fn is_in_turn(draw: Draw, number: Int, kind: CoinKind, order: SpendingO
 
 pub fn Wallet.new() -> Wallet {
   claim result.lots().is_empty()
+    and result.ledger.purchases().is_empty()
+    and result.ledger.draws().is_empty()
 
   Wallet {}
 }
@@ -97,6 +100,8 @@ pub spec fn Wallet.has_room_for(self, purchase: Purchase) -> Bool {
 pub spec fn adds_purchase(purchase: Purchase, before: Wallet, after: Wallet) -> Bool {
   added = after.purchase_count
   added == before.purchase_count + 1
+    and after.ledger.purchases() == before.ledger.purchases() + [purchase]
+    and after.ledger.draws() == before.ledger.draws()
     and coins_left(after.lots(), added, :paid) == purchase.paid_coins
     and coins_left(after.lots(), added, :bonus) == purchase.bonus_coins
     and cash_left(after.lots(), added) == purchase.price.units
@@ -118,11 +123,54 @@ pub fn Wallet.buy(edit self, purchase: Purchase) fails TotalTooLarge {
     else fail TotalTooLarge {}
   total_paid = @total_paid.checked_add(purchase.price) else fail TotalTooLarge {}
 
+  @ledger.add_purchase(purchase)
   @coins = coins
   @total_paid = total_paid
   @purchase_count += 1
-  if purchase.paid_coins > 0 { @paid.push_back(Lot.new(@purchase_count, purchase, :paid)) }
-  if purchase.bonus_coins > 0 { @bonus.push_back(Lot.new(@purchase_count, purchase, :bonus)) }
+  add_lot(edit @paid, @purchase_count, purchase, :paid)
+  add_lot(edit @bonus, @purchase_count, purchase, :bonus)
+
+  proof totals_add_up(old @paid.items(), old @bonus.items())
+  proof totals_add_up(@paid.items(), @bonus.items())
+  proof nothing_is_left_of(old @lots(), @purchase_count)
+}
+
+fn add_lot(edit lots: Deque<Lot>, number: Int, purchase: Purchase, kind: CoinKind) {
+  spec before = (old lots).items()
+
+  claim lots.items()
+    == if purchase.coins_of(kind) > 0 { before + [Lot.new(number, purchase, kind)] } else { before }
+  claim every each: Int, each_kind: CoinKind {
+    coins_left(lots.items(), each, each_kind)
+      == coins_left(before, each, each_kind)
+        + only_if(each == number and each_kind == kind, purchase.coins_of(kind))
+  }
+
+  claim every each: Int {
+    cash_left(lots.items(), each)
+      == cash_left(before, each) + only_if(each == number and kind == :paid, purchase.price.units)
+  }
+
+  lot = Lot.new(number, purchase, kind)
+  if lot.coins() > 0 { lots.push_back(lot) }
+}
+
+proof fn totals_add_up(first: [Lot], second: [Lot]) {
+  claim every number: Int, kind: CoinKind {
+    coins_left(first + second, number, kind)
+      == coins_left(first, number, kind) + coins_left(second, number, kind)
+  }
+
+  claim every number: Int {
+    cash_left(first + second, number) == cash_left(first, number) + cash_left(second, number)
+  }
+}
+
+proof fn nothing_is_left_of(lots: [Lot], number: Int) {
+  require every lot in lots { lot.purchase_number != number }
+
+  claim coins_left(lots, number, :paid) == 0 and coins_left(lots, number, :bonus) == 0
+  claim cash_left(lots, number) == 0
 }
 
 // What each purchase has lost, in coins and in cash, is just what the draws show.
@@ -150,6 +198,11 @@ pub fn Wallet.spend(edit self, coins: Coins, order: SpendingOrder) -> List<Draw>
   claim if succeeds { accounts_for(result, old @lots(), @lots()) }
   claim if succeeds { follows_order(result, @lots(), order) }
   claim if succeeds {
+    @ledger.draws() == old @ledger.draws() + result
+      and @ledger.purchases() == old @ledger.purchases()
+  }
+
+  claim if succeeds {
     every draw in result { draw.is_sound() }
   }
 
@@ -163,6 +216,8 @@ pub fn Wallet.spend(edit self, coins: Coins, order: SpendingOrder) -> List<Draw>
     invariant accounts_for(draws, old @lots(), @lots())
     invariant follows_order(draws, @lots(), order)
     invariant every draw in draws { draw.is_sound() }
+    invariant @ledger.draws() == old @ledger.draws() + draws
+      and @ledger.purchases() == old @ledger.purchases()
 
     draw = @spend_from_next_lot(needed, order)
     needed -= draw.coins
@@ -187,6 +242,8 @@ fn Wallet.spend_from_next_lot(edit self, needed: Coins, order: SpendingOrder) ->
   claim accounts_for([result], old @lots(), @lots())
   claim follows_order([result], @lots(), order)
   claim result.is_sound()
+  claim @ledger.draws() == old @ledger.draws() + [result]
+    and @ledger.purchases() == old @ledger.purchases()
   claim any lot in old @lots() {
     lot.purchase_number == result.purchase_number and lot.kind == result.kind
   }
@@ -202,6 +259,7 @@ fn Wallet.spend_from_next_lot(edit self, needed: Coins, order: SpendingOrder) ->
     :bonus => spend_from_oldest(edit @bonus, needed)
   }
 
+  @ledger.add_draw(draw)
   @coins -= draw.coins
   draw
 }
@@ -224,11 +282,15 @@ fn spend_from_oldest(edit lots: Deque<Lot>, needed: Coins) -> Draw {
 
   claim result.purchase_number == before[0].purchase_number and result.kind == before[0].kind
   claim 1 <= result.coins <= needed and result.is_sound()
+  claim result.comes_from(before[0].purchase, before[0].spent)
+  claim result.is_fair_part_of(before[0].purchase)
   claim lots.items() == before[1..]
     or (lots.size == before.size
       and lots.items()[1..] == before[1..]
       and lots[0].purchase_number == result.purchase_number
       and lots[0].kind == result.kind
+      and lots[0].purchase == before[0].purchase
+      and lots[0].spent == before[0].spent + result.coins
       and lots[0].coins_left() > 0)
   claim before.sum(lot => lot.coins_left())
     == lots.items().sum(lot => lot.coins_left()) + result.coins
@@ -236,6 +298,12 @@ fn spend_from_oldest(edit lots: Deque<Lot>, needed: Coins) -> Draw {
 
   edit lot = lots[0]
   draw = lot.spend(min(needed, lot.coins_left()))
+  prove before == [before[0]] + before[1..]
+  proof totals_add_up([before[0]], before[1..])
+  proof totals_add_up([lot], before[1..])
+  prove before[0].cash_left() == lot.cash_left() + draw.cash_value.units
+  prove accounts_for([draw], [before[0]], [lot])
+  prove accounts_for([draw], before, [lot] + before[1..])
   if lot.coins_left() == 0 { lots.pop_front() }
   draw
 }

@@ -1,0 +1,81 @@
+// The record of all that a viewer has bought and spent, which claims use to trace a coin back to
+// its purchase. It exists only in proofs, so it never grows as the program runs.
+pub module
+
+import ./packs { CoinKind, Draw, Purchase }
+
+pub type Ledger {
+  bought: ProofOnly<List<Purchase>> = proof_only([]),
+  drawn: ProofOnly<List<Draw>> = proof_only([]),
+}
+  // Every coin that was ever spent has the store, cash, tax and fee of its own purchase.
+  claim are_traced(@drawn, @bought)
+
+// This keeps `==` for what holds a Ledger. A claim has to compare the lists, or use `identical`.
+pub Ledger is Equal {
+  fn equals(self, _other: Ledger) -> Bool { true }
+}
+
+// Each list is oldest first.
+pub spec fn Ledger.purchases(self) -> [Purchase] { @bought }
+pub spec fn Ledger.draws(self) -> [Draw] { @drawn }
+
+pub fn Ledger.new() -> Ledger {
+  claim result.bought.is_empty() and result.drawn.is_empty()
+
+  Ledger {}
+}
+
+pub fn Ledger.add_purchase(edit self, purchase: Purchase) {
+  claim @bought == old @bought + [purchase] and @drawn == old @drawn
+  claim every kind: CoinKind { coins_drawn(@drawn, @bought.size, kind) == 0 }
+
+  proof stays_traced(@drawn, @bought, purchase)
+  @bought = proof_only(@bought + [purchase])
+}
+
+pub fn Ledger.add_draw(edit self, draw: Draw) {
+  proved require is_traced(draw, @drawn, @bought)
+
+  claim @drawn == old @drawn + [draw] and @bought == old @bought
+
+  @drawn = proof_only(@drawn + [draw])
+}
+
+pub spec fn only_if(counts: Bool, amount: Int) -> Int {
+  if counts { amount } else { 0 }
+}
+
+pub spec fn coins_drawn(draws: [Draw], number: Int, kind: CoinKind) -> Int {
+  draws.sum(draw => only_if(draw.purchase_number == number and draw.kind == kind, draw.coins))
+}
+
+pub spec fn cash_drawn(draws: [Draw], number: Int) -> Int {
+  draws.sum(draw => only_if(draw.purchase_number == number, draw.cash_value.units))
+}
+
+// Whether a draw has the store, cash, tax and fee of the purchase that it names, for the coins that
+// follow those of the earlier draws.
+pub spec fn is_traced(draw: Draw, earlier: [Draw], purchases: [Purchase]) -> Bool {
+  number = draw.purchase_number
+  1 <= number <= purchases.size
+    and draw.comes_from(purchases[number - 1], coins_drawn(earlier, number, draw.kind))
+    and draw.is_fair_part_of(purchases[number - 1])
+}
+
+// Whether that holds for each draw in turn.
+pub spec fn are_traced(draws: [Draw], purchases: [Purchase]) -> Bool {
+  last = draws.last() else return true
+  earlier = draws[..draws.size - 1]
+  is_traced(last, earlier, purchases) and are_traced(earlier, purchases)
+}
+
+// A new purchase doesn't change where the earlier coins came from, and none of its own are spent.
+proof fn stays_traced(draws: [Draw], purchases: [Purchase], next: Purchase) {
+  require are_traced(draws, purchases)
+
+  claim are_traced(draws, purchases + [next])
+  claim every kind: CoinKind { coins_drawn(draws, purchases.size + 1, kind) == 0 }
+
+  if not draws.is_empty() { stays_traced(draws[..draws.size - 1], purchases, next) }
+}
