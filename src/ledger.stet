@@ -46,12 +46,30 @@ pub spec fn only_if(counts: Bool, amount: Int) -> Int {
   if counts { amount } else { 0 }
 }
 
+// The first purchase has the number 1.
+pub spec fn coins_bought(purchases: [Purchase], number: Int, kind: CoinKind) -> Int {
+  if 1 <= number <= purchases.size { purchases[number - 1].coins_of(kind) } else { 0 }
+}
+
 pub spec fn coins_drawn(draws: [Draw], number: Int, kind: CoinKind) -> Int {
   draws.sum(draw => only_if(draw.purchase_number == number and draw.kind == kind, draw.coins))
 }
 
+pub spec fn coins_unspent(purchases: [Purchase], draws: [Draw]) -> Int {
+  purchases.sum(purchase => purchase.paid_coins + purchase.bonus_coins)
+    - draws.sum(draw => draw.coins)
+}
+
 pub spec fn cash_drawn(draws: [Draw], number: Int) -> Int {
   draws.sum(draw => only_if(draw.purchase_number == number, draw.cash_value.units))
+}
+
+pub spec fn tax_drawn(draws: [Draw], number: Int) -> Int {
+  draws.sum(draw => only_if(draw.purchase_number == number, draw.tax.units))
+}
+
+pub spec fn fee_drawn(draws: [Draw], number: Int) -> Int {
+  draws.sum(draw => only_if(draw.purchase_number == number, draw.store_fee.units))
 }
 
 // Whether a draw has the store, cash, tax and fee of the purchase that it names, for the coins that
@@ -68,6 +86,22 @@ pub spec fn are_traced(draws: [Draw], purchases: [Purchase]) -> Bool {
   last = draws.last() else return true
   earlier = draws[..draws.size - 1]
   is_traced(last, earlier, purchases) and are_traced(earlier, purchases)
+}
+
+// However a pack's coins are split among gifts, their cash, tax and fee add up to what one draw of
+// them all would have. If that's every paid coin, the cash is the full price.
+pub proof fn pieces_add_up(draws: [Draw], purchases: [Purchase], number: Int) {
+  require are_traced(draws, purchases) and 1 <= number <= purchases.size
+
+  spec purchase = purchases[number - 1]
+  spec coins = coins_drawn(draws, number, :paid)
+
+  claim cash_drawn(draws, number) == purchase.cash_of_first(coins, :paid)
+  claim tax_drawn(draws, number) == purchase.tax_of_first(coins, :paid)
+  claim fee_drawn(draws, number) == purchase.fee_of_first(coins, :paid)
+  claim if coins == purchase.paid_coins { cash_drawn(draws, number) == purchase.price.units }
+
+  if not draws.is_empty() { pieces_add_up(draws[..draws.size - 1], purchases, number) }
 }
 
 // A new purchase doesn't change where the earlier coins came from, and none of its own are spent.

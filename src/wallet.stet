@@ -1,7 +1,7 @@
 // The coins that a viewer holds, and which of them are spent next.
 pub module
 
-import ./ledger { Ledger, cash_drawn, coins_drawn, only_if }
+import ./ledger { Ledger, cash_drawn, coins_bought, coins_drawn, coins_unspent, only_if }
 import ./money { Money }
 import ./packs { CoinKind, Coins, Draw, Lot, Purchase }
 
@@ -39,8 +39,16 @@ pub type Wallet {
   claim is_queue(@bonus.items(), :bonus, @purchase_count)
   claim @coins == @lots().sum(lot => lot.coins_left())
   claim @purchase_count == @ledger.purchases().size
+  claim @total_paid.units == @ledger.purchases().sum(purchase => purchase.price.units)
+  claim @coins == coins_unspent(@ledger.purchases(), @ledger.draws())
   claim match_ledger(@paid.items(), @ledger.purchases(), @ledger.draws())
   claim match_ledger(@bonus.items(), @ledger.purchases(), @ledger.draws())
+
+  // Every coin that was bought is either still here, or was spent once.
+  claim every number: Int, kind: CoinKind {
+    coins_left(@lots(), number, kind) + coins_drawn(@ledger.draws(), number, kind)
+      == coins_bought(@ledger.purchases(), number, kind)
+  }
 
 spec fn match_ledger(lots: [Lot], purchases: [Purchase], draws: [Draw]) -> Bool {
   every lot in lots {
@@ -259,6 +267,9 @@ fn Wallet.spend_from_next_lot(edit self, needed: Coins, order: SpendingOrder) ->
     :bonus => spend_from_oldest(edit @bonus, needed)
   }
 
+  proof totals_add_up(old @paid.items(), old @bonus.items())
+  proof totals_add_up(@paid.items(), @bonus.items())
+  prove accounts_for([draw], old @lots(), @paid.items() + @bonus.items())
   @ledger.add_draw(draw)
   @coins -= draw.coins
   draw
