@@ -2,8 +2,9 @@
 pub module
 
 import json { Json }
+import ./deals { Deals, Settlement, pay_as_one_gift }
 import ./ledger { are_traced }
-import ./money { Money, Percent, Span }
+import ./money { Money, Percent }
 import ./packs { Coins, Draw, Purchase }
 import ./sharing { Recipients, Shares }
 import ./wallet {
@@ -34,18 +35,16 @@ pub type Receipt {
 
 pub Receipt is Json
 
-// Gifts with the same Deal are shared in the same way, so they're rounded as one running total.
-data Deal { app_percent: Percent, to: Recipients }
+pub type Viewer { pub readonly wallet: Wallet, pub readonly deals: Deals }
 
-pub type Viewer { pub readonly wallet: Wallet, proceeds_so_far: Map<Deal, Money> }
-
-pub fn Viewer.new() -> Viewer { Viewer { wallet: Wallet.new(), proceeds_so_far: Map() } }
+pub fn Viewer.new() -> Viewer { Viewer { wallet: Wallet.new(), deals: Deals.new() } }
 
 // Call `buy` and `send` in the order that things happened, so that a gift can't spend later coins.
 pub fn Viewer.buy(edit self, purchase: Purchase) fails TotalTooLarge {
   claim succeeds == (old @wallet).has_room_for(purchase)
   claim if fails { identical(self, old self) }
   claim if succeeds { adds_purchase(purchase, old @wallet, @wallet) }
+  claim identical(@deals, old @deals)
 
   @wallet.buy(purchase)
 }
@@ -72,16 +71,18 @@ pub fn Viewer.send(edit self, gift: Gift, terms: Terms) -> Receipt fails NotEnou
 
   claim if succeeds { result.shares.follow(terms.app_percent, gift.to) }
 
+  // With this gift too, the gifts under each deal have paid everyone what one large gift would.
+  claim if succeeds {
+    settlement = Settlement { app_percent: terms.app_percent, to: gift.to, shares: result.shares }
+    @deals.settlements() == old @deals.settlements() + [settlement]
+      and pay_as_one_gift(@deals.settlements())
+  }
+
   draws = @wallet.spend(gift.coins, terms.spending_order)
   cash_value = Money.units(draws.sum(draw => draw.cash_value.units))
   tax = Money.units(draws.sum(draw => draw.tax.units))
   store_fees = Money.units(draws.sum(draw => draw.store_fee.units))
 
-  edit so_far =
-    @proceeds_so_far.get_or_insert(Deal { app_percent: terms.app_percent, to: gift.to }, 0)
-  proceeds = Span { start: so_far, end: so_far + (cash_value - tax - store_fees) }
-  so_far = proceeds.end
-
-  shares = sharing.share(proceeds, terms.app_percent, gift.to)
+  shares = @deals.settle(cash_value - tax - store_fees, terms.app_percent, gift.to)
   Receipt { gift: gift.name, coins: gift.coins, draws, cash_value, tax, store_fees, shares }
 }

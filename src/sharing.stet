@@ -27,6 +27,52 @@ pub spec fn Shares.cents(self) -> Int {
   @app.units + @agency_cents() + @cohosts.sum(cohost => cohost.amount.units) + @creator.amount.units
 }
 
+// A co-host is named by their place in the list, counting from 0.
+pub type Party = app | agency | cohost(Int) | creator
+
+pub spec fn Shares.cents_to(self, party: Party) -> Int {
+  match party {
+    :app => @app.units
+    :agency => @agency_cents()
+    :cohost(at) => if 0 <= at < @cohosts.size { @cohosts[at].amount.units } else { 0 }
+    :creator => @creator.amount.units
+  }
+}
+
+// The cents that a party would get from a single gift with these proceeds.
+pub spec fn owed(party: Party, proceeds: Int, app_percent: Percent, to: Recipients) -> Int {
+  claim if proceeds == 0 { result == 0 }
+
+  app = nearest(proceeds, app_percent.units, whole)
+  agency = nearest(proceeds - app, (to.agency?.percent else 0).units, whole)
+  pool = proceeds - app - agency
+  match party {
+    :app => app
+    :agency => agency
+    :cohost(at) => owed_to_cohost(pool, to.cohosts, at)
+    :creator => left_after(pool, to.cohosts)
+  }
+}
+
+spec fn owed_to_cohost(pool: Int, cohosts: [Partner], at: Int) -> Int {
+  if not 0 <= at < cohosts.size { return 0 }
+  nearest(left_after(pool, cohosts[..at]), cohosts[at].percent.units, unassigned_by(cohosts[..at]))
+}
+
+// The cents of a pool that these co-hosts leave.
+spec fn left_after(pool: Int, cohosts: [Partner]) -> Int {
+  claim if pool == 0 { result == 0 }
+
+  last = cohosts.last() else return pool
+  earlier = cohosts[..cohosts.size - 1]
+  left = left_after(pool, earlier)
+  left - nearest(left, last.percent.units, unassigned_by(earlier))
+}
+
+spec fn unassigned_by(cohosts: [Partner]) -> Int {
+  whole - cohosts.sum(cohost => cohost.percent.units)
+}
+
 // Whether a share is less than `slack` cents away from the exact percent of some cents.
 pub spec fn is_near(share: Int, percent: Percent, cents: Int, slack: Int) -> Bool {
   (share * whole - cents * percent.units).abs() < slack * whole
@@ -60,6 +106,11 @@ pub fn share(proceeds: Span, app_percent: Percent, to: Recipients) -> Shares {
   claim result.cents() == proceeds.amount().units
   claim result.go_to(to)
   claim result.follow(app_percent, to)
+  claim every party: Party {
+    result.cents_to(party)
+      == owed(party, proceeds.end.units, app_percent, to)
+        - owed(party, proceeds.start.units, app_percent, to)
+  }
 
   var left = proceeds
   app = left.deduct(Fraction.percent(app_percent))
@@ -76,15 +127,27 @@ pub fn share(proceeds: Span, app_percent: Percent, to: Recipients) -> Shares {
 // If each co-host's percent of the pool were rounded by itself, together they could come to more
 // than the pool. So each takes a part of what's left: after one takes 20%, another's 20% is 20/80.
 fn pay_cohosts(edit pool: Span, cohosts: Cohosts) -> List<Payout> {
+  spec start = (old pool).start.units
+  spec end = (old pool).end.units
+
   claim result.sum(payout => payout.amount.units) + pool.amount().units == (old pool).amount().units
   claim pays_cohosts(result, cohosts, (old pool).amount().units)
   claim every index, payout in result { payout.name == cohosts[index].name }
+  claim every index, payout in result {
+    payout.amount.units
+      == owed_to_cohost(end, cohosts, index) - owed_to_cohost(start, cohosts, index)
+  }
+
+  claim pool.amount().units == left_after(end, cohosts) - left_after(start, cohosts)
 
   spec cents = pool.amount().units
   var payouts = List<Payout>(), unassigned = whole
   for at, cohost in cohosts {
     // What's left has drifted from its exact value by at most a cent for each co-host so far.
     invariant (pool.amount().units * whole - cents * unassigned).abs() <= at * whole
+    invariant unassigned == unassigned_by(cohosts[..at])
+    invariant pool.start.units == left_after(start, cohosts[..at])
+    invariant pool.end.units == left_after(end, cohosts[..at])
 
     spec left = pool.amount().units
     part = cohost.percent.units
