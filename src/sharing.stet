@@ -1,6 +1,8 @@
 // How a gift's proceeds, which are what's left after tax and the store's fee, are shared out.
 pub module
 
+part proofs/sharing
+
 import ./money { Fraction, Money, Percent, Span, nearest, whole }
 
 pub data Partner { name: Text, percent: Percent }
@@ -78,18 +80,44 @@ pub spec fn is_near(share: Int, percent: Percent, cents: Int, slack: Int) -> Boo
   (share * whole - cents * percent.units).abs() < slack * whole
 }
 
-// Whether the app, the agency and the co-hosts get the percents that were agreed.
+// Whether everyone gets the percent that was agreed. The creator gets what the co-hosts leave, so
+// each of them can move that by a cent.
 pub spec fn Shares.follow(self, app_percent: Percent, to: Recipients) -> Bool {
   after_app = @cents() - @app.units
+  pool = after_app - @agency_cents()
   is_near(@app.units, app_percent, @cents(), 1)
     and is_near(@agency_cents(), to.agency?.percent else 0, after_app, 1)
-    and pays_cohosts(@cohosts, to.cohosts, after_app - @agency_cents())
+    and pays_cohosts(@cohosts, to.cohosts, pool)
+    and pays_equals(@cohosts, to.cohosts, pool)
+    and (@creator.amount.units * whole - pool * unassigned_by(to.cohosts)).abs()
+      <= to.cohosts.size * whole
 }
 
-// A co-host's share can be moved by their own rounding, and by that of each co-host before them.
+// A co-host's own rounding moves their share by under a cent. Each co-host before them moves what's
+// left by under a cent too, and they bear only their own part of that.
 pub spec fn pays_cohosts(payouts: [Payout], cohosts: [Partner], pool: Int) -> Bool {
   payouts.size == cohosts.size and every at, payout in payouts {
-    is_near(payout.amount.units, cohosts[at].percent, pool, at + 1)
+    part = cohosts[at].percent.units
+    is_cohosts_part(payout.amount.units, pool, part, unassigned_by(cohosts[..at]), at)
+  }
+}
+
+// Whether a share is less than `1 + earlier * part / unassigned` cents from its part of the pool.
+spec fn is_cohosts_part(share: Int, pool: Int, part: Int, unassigned: Int, earlier: Int) -> Bool {
+  opaque
+  error = (share * whole - pool * part).abs()
+  if part == 0 { error == 0 } else { error * unassigned < (unassigned + earlier * part) * whole }
+}
+
+spec fn have_equal_percents(cohosts: [Partner]) -> Bool {
+  every cohost in cohosts { cohost.percent == cohosts[0].percent }
+}
+
+// Co-hosts on equal percents don't add to one another's error, however many there are. A receipt
+// is the difference of two totals, and each of those is less than a cent off.
+spec fn pays_equals(payouts: [Payout], cohosts: [Partner], pool: Int) -> Bool {
+  if have_equal_percents(cohosts) {
+    every payout in payouts { is_near(payout.amount.units, cohosts[0].percent, pool, 2) }
   }
 }
 
@@ -131,7 +159,13 @@ fn pay_cohosts(edit pool: Span, cohosts: Cohosts) -> List<Payout> {
   spec end = (old pool).end.units
 
   claim result.sum(payout => payout.amount.units) + pool.amount().units == (old pool).amount().units
-  claim pays_cohosts(result, cohosts, (old pool).amount().units)
+  claim pays_cohosts(result, cohosts, end - start)
+  claim pays_equals(result, cohosts, end - start) by {
+    equals_are_paid(result, cohosts, start, end)
+  }
+
+  claim (pool.amount().units * whole - (end - start) * unassigned_by(cohosts)).abs()
+    <= cohosts.size * whole
   claim every index, payout in result { payout.name == cohosts[index].name }
   claim every index, payout in result {
     payout.amount.units
@@ -145,6 +179,7 @@ fn pay_cohosts(edit pool: Span, cohosts: Cohosts) -> List<Payout> {
   for at, cohost in cohosts {
     // What's left has drifted from its exact value by at most a cent for each co-host so far.
     invariant (pool.amount().units * whole - cents * unassigned).abs() <= at * whole
+    invariant pays_cohosts(payouts, cohosts[..at], cents)
     invariant unassigned == unassigned_by(cohosts[..at])
     invariant pool.start.units == left_after(start, cohosts[..at])
     invariant pool.end.units == left_after(end, cohosts[..at])
@@ -159,30 +194,10 @@ fn pay_cohosts(edit pool: Span, cohosts: Cohosts) -> List<Payout> {
       proof rounding_adds_under_a_cent(cents, left, amount.units, part, unassigned, at)
     }
 
+    prove is_cohosts_part(amount.units, cents, part, unassigned, at)
     unassigned -= part
     payouts.push(Payout { name: cohost.name, amount })
   }
 
   payouts
-}
-
-// `cut` is one co-host's share of `pool`, taken when `left` remained and had drifted by `slack`.
-proof fn rounding_adds_under_a_cent(
-  pool: Int,
-  left: Int,
-  cut: Int,
-  part: Int,
-  unassigned: Int,
-  slack: Int,
-) {
-  require 0 < part <= unassigned
-  require (left * whole - pool * unassigned).abs() <= slack * whole
-  require (cut * unassigned - left * part).abs() < unassigned
-
-  claim (cut * whole - pool * part).abs() < (slack + 1) * whole
-  claim ((left - cut) * whole - pool * (unassigned - part)).abs() < (slack + 1) * whole
-
-  drift = left * whole - pool * unassigned
-  prove (part * drift).abs() <= unassigned * slack * whole
-  prove ((unassigned - part) * drift).abs() <= unassigned * slack * whole
 }

@@ -37,6 +37,34 @@ test "co-hosts who round up can't take more than there is" {
   expect amounts(share_first(0.02, 0, with_cohosts([25, 25, 25]))) == [0, 0.01, 0, 0.01, 0]
 }
 
+test "a thousand co-hosts on equal percents are each within a cent" {
+  (percent, pool): (Percent, Money) = each((0.1, 14.99), (0.07, 7.15), (0.0999, 1234.56))
+  shares = share_first(pool, 0, with_cohosts(List.filled(1000, percent)))
+  for cohost in shares.cohosts {
+    expect (cohost.amount.units * whole - pool.units * percent.units).abs() < whole
+  }
+}
+
+// The next three tests show why the claims on co-hosts and the creator aren't tighter.
+test "on a later gift, a co-host on an equal percent can be nearly two cents off" {
+  // 14% of these 13 cents is 1.82.
+  shares = share(Span { start: 0.22, end: 0.35 }, 0, with_cohosts(List.filled(7, Percent(14))))
+  expect shares.cohosts.map(cohost => cohost.amount.units) == [2, 2, 2, 2, 2, 2, 0]
+}
+
+test "a large co-host gets the cents that many small ones round away" {
+  percents = List.filled<Percent>(49, 0.39) + [80]
+  expect share_first(1, 0, with_cohosts(percents)).cohosts[49].amount == 0.99
+}
+
+test "the creator pays for the cents that many small co-hosts round up" {
+  to = with_cohosts(List.filled<Percent>(50, 0.6))
+  expect share_first(1, 0, to).creator.amount == 0.58
+
+  // That's 12 cents under 70%, and the loss doesn't grow with the proceeds.
+  expect share_first(1001, 0, to).creator.amount == 700.58
+}
+
 test "a span that's shared in two parts pays everyone the same" (
   span: Span,
   middle: Money,
