@@ -9,6 +9,7 @@ import ./packs { Coins, Draw, Purchase }
 import ./sharing { Recipients, Shares }
 import ./wallet {
   NotEnoughCoins, SpendingOrder, TotalTooLarge, Wallet, accounts_for, adds_purchase, follows_order,
+  is_ahead_of_unspent, order_holds_in_ledger,
 }
 
 // The app's terms. Its percent is of what's left after tax and the store's fee.
@@ -35,9 +36,35 @@ pub type Receipt {
 
 pub Receipt is Json
 
+// Whether this is the right receipt for a gift that was sent after these purchases and draws.
+pub spec fn Receipt.is_for(
+  self,
+  gift: Gift,
+  terms: Terms,
+  purchases: [Purchase],
+  earlier: [Draw],
+) -> Bool {
+  opaque
+  spent = earlier + @draws
+  @gift == gift.name
+    and @coins == gift.coins
+    and are_traced(spent, purchases)
+    and follows_order(@draws, [], terms.spending_order)
+    and (every draw in @draws {
+      is_ahead_of_unspent(draw, purchases, spent, terms.spending_order)
+    })
+    and @shares.go_to(gift.to)
+    and @shares.follow(terms.app_percent, gift.to)
+}
+
 pub type Viewer { pub readonly wallet: Wallet, pub readonly deals: Deals }
 
-pub fn Viewer.new() -> Viewer { Viewer { wallet: Wallet.new(), deals: Deals.new() } }
+pub fn Viewer.new() -> Viewer {
+  claim result.wallet.ledger.purchases().is_empty() and result.wallet.ledger.draws().is_empty()
+  claim result.deals.settlements().is_empty()
+
+  Viewer { wallet: Wallet.new(), deals: Deals.new() }
+}
 
 // Call `buy` and `send` in the order that things happened, so that a gift can't spend later coins.
 pub fn Viewer.buy(edit self, purchase: Purchase) fails TotalTooLarge {
@@ -52,7 +79,7 @@ pub fn Viewer.buy(edit self, purchase: Purchase) fails TotalTooLarge {
 pub fn Viewer.send(edit self, gift: Gift, terms: Terms) -> Receipt fails NotEnoughCoins {
   claim fails == (gift.coins > old @wallet.coins)
   claim if fails { identical(self, old self) }
-  claim if succeeds { result.coins == gift.coins and result.shares.go_to(gift.to) }
+  claim if succeeds { result.coins == gift.coins }
   claim if succeeds {
     accounts_for(result.draws, old @wallet.lots(), @wallet.lots())
   }
@@ -66,10 +93,8 @@ pub fn Viewer.send(edit self, gift: Gift, terms: Terms) -> Receipt fails NotEnou
   claim if succeeds {
     @wallet.ledger.purchases() == old @wallet.ledger.purchases()
       and @wallet.ledger.draws() == old @wallet.ledger.draws() + result.draws
-      and are_traced(@wallet.ledger.draws(), @wallet.ledger.purchases())
+      and result.is_for(gift, terms, @wallet.ledger.purchases(), old @wallet.ledger.draws())
   }
-
-  claim if succeeds { result.shares.follow(terms.app_percent, gift.to) }
 
   // With this gift too, the gifts under each deal have paid everyone what one large gift would.
   claim if succeeds {
@@ -79,6 +104,7 @@ pub fn Viewer.send(edit self, gift: Gift, terms: Terms) -> Receipt fails NotEnou
   }
 
   draws = @wallet.spend(gift.coins, terms.spending_order)
+  proof order_holds_in_ledger(@wallet, draws, terms.spending_order)
   cash_value = Money.units(draws.sum(draw => draw.cash_value.units))
   tax = Money.units(draws.sum(draw => draw.tax.units))
   store_fees = Money.units(draws.sum(draw => draw.store_fee.units))

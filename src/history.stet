@@ -2,8 +2,9 @@
 pub module
 
 import json { Json }
+import ./deals { Settlement, pay_as_one_gift }
 import ./gifts { Gift, Receipt, Terms, Viewer }
-import ./packs { Purchase }
+import ./packs { Draw, Purchase }
 
 pub type Event = purchase(Purchase) | gift(Gift)
 pub data History { terms: Terms, events: List<Event> }  // The oldest event is first.
@@ -18,11 +19,77 @@ Refused is Shown {
   fn text(self) -> Text { "\"events[{@event_index}]\": {@reason}" }
 }
 
+spec fn purchases_in(events: [Event]) -> [Purchase] {
+  events.flat_map(event => if event is :purchase(purchase) { [purchase] } else { [] })
+}
+
+spec fn gifts_in(events: [Event]) -> [Gift] {
+  events.flat_map(event => if event is :gift(gift) { [gift] } else { [] })
+}
+
+spec fn draws_in(receipts: [Receipt]) -> [Draw] { receipts.flat_map(receipt => receipt.draws) }
+
+spec fn settlements_of(receipts: [Receipt], gifts: [Gift], terms: Terms) -> [Settlement] {
+  receipt = receipts.last() else return []
+  gift = gifts.last() else return []
+  settlements_of(receipts[..receipts.size - 1], gifts[..gifts.size - 1], terms)
+    + [Settlement { app_percent: terms.app_percent, to: gift.to, shares: receipt.shares }]
+}
+
+// Whether each gift has its receipt, in order, and there are no others.
+spec fn are_receipts_for(receipts: [Receipt], events: [Event], terms: Terms) -> Bool {
+  last = events.last() else return receipts.is_empty()
+  before = events[..events.size - 1]
+  :gift(gift) = last else return are_receipts_for(receipts, before, terms)
+  receipt = receipts.last() else return false
+  earlier = receipts[..receipts.size - 1]
+  receipt.is_for(gift, terms, purchases_in(before), draws_in(earlier))
+    and are_receipts_for(earlier, before, terms)
+}
+
+// Whether a viewer can afford a gift after these events, or a purchase's totals can be counted.
+spec fn can_follow(event: Event, before: [Event]) -> Bool {
+  purchases = purchases_in(before)
+  held = purchases.sum(purchase => purchase.paid_coins + purchase.bonus_coins)
+    - gifts_in(before).sum(gift => gift.coins)
+  paid = purchases.sum(purchase => purchase.price.units)
+  match event {
+    :gift(gift) => gift.coins <= held
+    :purchase(purchase) => held + purchase.paid_coins + purchase.bonus_coins <= Int.max_value()
+      and paid + purchase.price.units <= Int.max_value()
+  }
+}
+
+spec fn can_happen(events: [Event]) -> Bool {
+  every at, event in events { can_follow(event, events[..at]) }
+}
+
 // Returns a receipt for each gift. An event that can't have happened fails the whole history,
 // since the receipts after it would be for the wrong coins.
 pub fn History.receipts(self) -> List<Receipt> fails Refused {
+  claim succeeds == can_happen(@events)
+  claim if fails Refused { event_index: at, .. } {
+    0 <= at < @events.size
+      and can_happen(@events[..at])
+      and not can_follow(@events[at], @events[..at])
+  }
+
+  claim if succeeds { are_receipts_for(result, @events, @terms) }
+  claim if succeeds {
+    pay_as_one_gift(settlements_of(result, gifts_in(@events), @terms))
+  }
+
   var viewer = Viewer.new(), receipts = List<Receipt>()
   for event_index, event in @events {
+    invariant can_happen(@events[..event_index])
+    invariant are_receipts_for(receipts, @events[..event_index], @terms)
+    invariant viewer.wallet.ledger.purchases() == purchases_in(@events[..event_index])
+    invariant viewer.wallet.ledger.draws() == draws_in(receipts)
+    invariant draws_in(receipts).sum(draw => draw.coins)
+      == gifts_in(@events[..event_index]).sum(gift => gift.coins)
+    invariant viewer.deals.settlements()
+      == settlements_of(receipts, gifts_in(@events[..event_index]), @terms)
+
     match event {
       :purchase(purchase) => viewer.buy(purchase)
       :gift(gift) => receipts.push(viewer.send(gift, @terms))

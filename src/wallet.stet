@@ -90,6 +90,20 @@ pub spec fn is_in_turn(draw: Draw, number: Int, kind: CoinKind, order: SpendingO
   }
 }
 
+// Whether the order lets a draw be made, given the coins that were bought and are still unspent.
+pub spec fn is_ahead_of_unspent(
+  draw: Draw,
+  purchases: [Purchase],
+  spent: [Draw],
+  order: SpendingOrder,
+) -> Bool {
+  every number: Int, kind: CoinKind {
+    if coins_drawn(spent, number, kind) < coins_bought(purchases, number, kind) {
+      is_in_turn(draw, number, kind, order)
+    }
+  }
+}
+
 pub fn Wallet.new() -> Wallet {
   claim result.lots().is_empty()
     and result.ledger.purchases().is_empty()
@@ -241,6 +255,20 @@ pub proof fn spent_pack_has_no_cash_left(wallet: Wallet, number: Int) {
   require coins_left(wallet.lots(), number, :paid) == 0
 
   claim cash_left(wallet.lots(), number) == 0
+}
+
+// The wallet's lots are all the unspent coins, so the order can be checked against its ledger.
+pub proof fn order_holds_in_ledger(wallet: Wallet, draws: [Draw], order: SpendingOrder) {
+  require follows_order(draws, wallet.lots(), order)
+
+  claim every draw in draws {
+    is_ahead_of_unspent(draw, wallet.ledger.purchases(), wallet.ledger.draws(), order)
+  }
+
+  prove every number: Int, kind: CoinKind {
+    coins_left(wallet.lots(), number, kind) == 0
+      or any lot in wallet.lots() { lot.purchase_number == number and lot.kind == kind }
+  }
 }
 
 fn Wallet.spend_from_next_lot(edit self, needed: Coins, order: SpendingOrder) -> Draw {
