@@ -16,6 +16,8 @@ spec fn Settlement.is_under(self, app_percent: Percent, to: Recipients) -> Bool 
   @app_percent == app_percent and @to == to
 }
 
+pub spec fn proceeds_in(settled: [Settlement]) -> Int { settled.sum(gift => gift.shares.cents()) }
+
 // The cents that have been shared out under one deal.
 pub spec fn proceeds_under(settled: [Settlement], app_percent: Percent, to: Recipients) -> Int {
   settled.sum(gift => only_if(gift.is_under(app_percent, to), gift.shares.cents()))
@@ -62,10 +64,14 @@ pub fn Deals.new() -> Deals {
 
 // Shares out a gift's proceeds, going on from the earlier gifts under the same deal.
 pub fn Deals.settle(edit self, proceeds: Money, app_percent: Percent, to: Recipients) -> Shares {
+  proved require proceeds_in(@settlements()) + proceeds.units <= Int.max_value()
+
   claim result.cents() == proceeds.units
   claim result.go_to(to) and result.follow(app_percent, to)
   claim @settlements() == old @settlements() + [Settlement { app_percent, to, shares: result }]
 
+  prove every gift in @settled { gift.shares.cents() >= 0 }
+  prove proceeds_under(@settled, app_percent, to) <= proceeds_in(@settled)
   edit so_far = @proceeds_so_far.get_or_insert(Deal { app_percent, to }, 0)
   span = Span { start: so_far, end: so_far + proceeds }
   so_far = span.end

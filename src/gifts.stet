@@ -2,14 +2,14 @@
 pub module
 
 import json { Json }
-import ./deals { Deals, Settlement, pay_as_one_gift }
-import ./ledger { are_traced }
+import ./deals { Deals, Settlement, pay_as_one_gift, proceeds_in }
+import ./ledger { are_traced, cash_in }
 import ./money { Money, Percent }
 import ./packs { Coins, Draw, Purchase }
 import ./sharing { Recipients, Shares }
 import ./wallet {
   NotEnoughCoins, SpendingOrder, TotalTooLarge, Wallet, accounts_for, adds_purchase, follows_order,
-  is_ahead_of_unspent, order_holds_in_ledger,
+  is_ahead_of_unspent, no_more_is_spent_than_paid, order_holds_in_ledger,
 }
 
 // The app's terms. Its percent is of what's left after tax and the store's fee.
@@ -58,6 +58,7 @@ pub spec fn Receipt.is_for(
 }
 
 pub type Viewer { pub readonly wallet: Wallet, pub readonly deals: Deals }
+  claim proceeds_in(@deals.settlements()) <= cash_in(@wallet.ledger.draws())
 
 pub fn Viewer.new() -> Viewer {
   claim result.wallet.ledger.purchases().is_empty() and result.wallet.ledger.draws().is_empty()
@@ -105,10 +106,36 @@ pub fn Viewer.send(edit self, gift: Gift, terms: Terms) -> Receipt fails NotEnou
 
   draws = @wallet.spend(gift.coins, terms.spending_order)
   proof order_holds_in_ledger(@wallet, draws, terms.spending_order)
-  cash_value = Money.units(draws.sum(draw => draw.cash_value.units))
-  tax = Money.units(draws.sum(draw => draw.tax.units))
-  store_fees = Money.units(draws.sum(draw => draw.store_fee.units))
-
+  proof no_more_is_spent_than_paid(@wallet)
+  prove cash_in(old @wallet.ledger.draws()) >= 0
+  prove cash_in(old @wallet.ledger.draws()) + cash_in(draws) <= Int.max_value()
+  (cash_value, tax, store_fees) = add_up(draws)
   shares = @deals.settle(cash_value - tax - store_fees, terms.app_percent, gift.to)
   Receipt { gift: gift.name, coins: gift.coins, draws, cash_value, tax, store_fees, shares }
+}
+
+// The cash value, tax and store fees of all the draws.
+fn add_up(draws: [Draw]) -> (Money, Money, Money) {
+  proved require cash_in(draws) <= Int.max_value()
+  proved require every draw in draws { draw.is_sound() }
+
+  claim result.0.units == cash_in(draws)
+  claim result.1.units == draws.sum(draw => draw.tax.units)
+  claim result.2.units == draws.sum(draw => draw.store_fee.units)
+  claim result.1.units + result.2.units <= result.0.units
+
+  var cash_value: Money = 0, tax: Money = 0, store_fees: Money = 0
+  for at, draw in draws {
+    invariant cash_value.units == cash_in(draws[..at])
+    invariant tax.units == draws[..at].sum(each => each.tax.units)
+    invariant store_fees.units == draws[..at].sum(each => each.store_fee.units)
+    invariant tax.units + store_fees.units <= cash_value.units
+
+    prove cash_in(draws[..at + 1]) <= cash_in(draws)
+    cash_value += draw.cash_value
+    tax += draw.tax
+    store_fees += draw.store_fee
+  }
+
+  (cash_value, tax, store_fees)
 }

@@ -60,6 +60,8 @@ pub spec fn coins_unspent(purchases: [Purchase], draws: [Draw]) -> Int {
     - draws.sum(draw => draw.coins)
 }
 
+pub spec fn cash_in(draws: [Draw]) -> Int { draws.sum(draw => draw.cash_value.units) }
+
 pub spec fn cash_drawn(draws: [Draw], number: Int) -> Int {
   draws.sum(draw => only_if(draw.purchase_number == number, draw.cash_value.units))
 }

@@ -1,4 +1,8 @@
 // Reads a viewer's history as JSON, and prints a receipt for each gift in it.
+
+// This covers the library too.
+must only panic explicitly
+
 import cli
 import io
 import json

@@ -43,7 +43,11 @@ pub fn Fraction.of(self, amount: Money) -> Money {
 // cent every time. A Span rounds the running total instead, and takes the difference.
 pub data Span { start: Money, end: Money } where start <= end
 
-pub fn Span.amount(self) -> Money { @end - @start }
+pub fn Span.amount(self) -> Money {
+  claim @start.units + result.units == @end.units
+
+  @end - @start
+}
 
 // Removes a fraction of this money and returns it. What's left is a span of the running total of
 // what was left, so the next party's cut can be deducted in the same way.

@@ -85,19 +85,26 @@ pub type Lot {
   claim @spent <= @coins()
 
 pub fn Lot.new(purchase_number: Int, take purchase: Purchase, kind: CoinKind) -> Lot {
-  claim result.cash_spent() == 0
+  claim result.purchase_number == purchase_number and result.kind == kind
+  claim result.purchase == old purchase and result.spent == 0 and result.cash_spent() == 0
 
   Lot { purchase_number, purchase, kind, spent: 0 }
 }
 
 pub fn Lot.coins(self) -> Coins {
+  claim result == @purchase.coins_of(@kind)
+
   match @kind {
     :paid => @purchase.paid_coins
     :bonus => @purchase.bonus_coins
   }
 }
 
-pub fn Lot.coins_left(self) -> Coins { @coins() - @spent }
+pub fn Lot.coins_left(self) -> Coins {
+  claim result + @spent == @purchase.coins_of(@kind)
+
+  @coins() - @spent
+}
 
 pub spec fn Lot.cash_spent(self) -> Int { @purchase.cash_of_first(@spent, @kind) }
 
@@ -137,6 +144,8 @@ pub fn Lot.spend(edit self, coins: Coins) -> Draw {
 }
 
 fn Lot.value_of_first(self, coins: Coins) -> Money {
+  require coins <= @coins() and @coins() > 0
+
   match @kind {
     :paid => Fraction { numerator: coins, denominator: @purchase.paid_coins }.of(@purchase.price)
     :bonus => 0

@@ -11,10 +11,12 @@ pub type Cohosts = List<Partner>
   where it.sum(cohost => cohost.percent.units) <= whole,
     "the co-hosts' percents add up to more than 100"
 
+const no_cohosts: Cohosts = []
+
 pub data Recipients {
   creator: Text,
-  agency: Partner? = none,  // Its percent is of what the app leaves.
-  cohosts: Cohosts = [],    // Each one's percent is of what the agency leaves.
+  agency: Partner? = none,        // Its percent is of what the app leaves.
+  cohosts: Cohosts = no_cohosts,  // Each one's percent is of what the agency leaves.
 }
 
 pub data Payout { name: Text, amount: Money }

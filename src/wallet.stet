@@ -1,7 +1,7 @@
 // The coins that a viewer holds, and which of them are spent next.
 pub module
 
-import ./ledger { Ledger, cash_drawn, coins_bought, coins_drawn, coins_unspent, only_if }
+import ./ledger { Ledger, cash_drawn, cash_in, coins_bought, coins_drawn, coins_unspent, only_if }
 import ./money { Money }
 import ./packs { CoinKind, Coins, Draw, Lot, Purchase }
 
@@ -40,6 +40,7 @@ pub type Wallet {
   claim @coins == @lots().sum(lot => lot.coins_left())
   claim @purchase_count == @ledger.purchases().size
   claim @total_paid.units == @ledger.purchases().sum(purchase => purchase.price.units)
+  claim @total_paid.units == cash_in(@ledger.draws()) + @lots().sum(lot => lot.cash_left())
   claim @coins == coins_unspent(@ledger.purchases(), @ledger.draws())
   claim match_ledger(@paid.items(), @ledger.purchases(), @ledger.draws())
   claim match_ledger(@bonus.items(), @ledger.purchases(), @ledger.draws())
@@ -257,6 +258,13 @@ pub proof fn spent_pack_has_no_cash_left(wallet: Wallet, number: Int) {
   claim cash_left(wallet.lots(), number) == 0
 }
 
+// All the gifts together are worth no more than the viewer paid, so no sum of them overflows.
+pub proof fn no_more_is_spent_than_paid(wallet: Wallet) {
+  claim cash_in(wallet.ledger.draws()) <= wallet.total_paid.units
+
+  prove every lot in wallet.lots() { lot.cash_left() >= 0 }
+}
+
 // The wallet's lots are all the unspent coins, so the order can be checked against its ledger.
 pub proof fn order_holds_in_ledger(wallet: Wallet, draws: [Draw], order: SpendingOrder) {
   require follows_order(draws, wallet.lots(), order)
@@ -333,6 +341,8 @@ fn spend_from_oldest(edit lots: Deque<Lot>, needed: Coins) -> Draw {
       and lots[0].coins_left() > 0)
   claim before.sum(lot => lot.coins_left())
     == lots.items().sum(lot => lot.coins_left()) + result.coins
+  claim before.sum(lot => lot.cash_left())
+    == lots.items().sum(lot => lot.cash_left()) + result.cash_value.units
   claim accounts_for([result], before, lots.items())
 
   edit lot = lots[0]
