@@ -1,6 +1,15 @@
 # Notes
 
 ## Open questions about the spec
+- **Should rule 6 hold when gifts under different deals take turns in one pack?** Today it doesn't.
+  A pack's cash, tax and fee are rounded in the order that its coins are spent, whoever gets them.
+  If 100 coins cost 0.50, and single coins go to Mia and Leo in turn, Mia's gifts are worth 0.50 and
+  Leo's 0.00, where one gift of 50 coins is worth 0.25. Each gift is within a cent, but that can add
+  up. No rounding keeps both rules exactly here, so rule 5 wins. A total for each pack and deal
+  would come closer, but would change receipts, and leave the difference to a pack's last gifts.
+- **Is it fair that many small co-hosts can shift cents to or from whoever is paid after them?** Of
+  1.00, fifty co-hosts on 0.6% leave the creator 0.58 and not 0.70. After 49 on 0.39%, a co-host on
+  80% gets 0.99. It's at most about half a cent for each co-host, over all of a deal's gifts.
 - **Does a creator earn anything from a free coin?** Here, no. The shares have to equal the gift's
   cash value, and a free coin has none. An app that pays for bonus coins out of its own pocket
   would need a subsidy that's shown apart from the viewer's money.
@@ -27,7 +36,8 @@
   message names the event by its index, counting from 0.
 - A purchase is refused if the coins held, or all the cents paid, would pass 2^63 - 1.
 - A running total belongs to one viewer and one exact deal: the same app percent, and the same
-  names and percents in the same order. Rule 6 holds within that.
+  names and percents in the same order. Rule 6 holds within that, for the money that those
+  gifts' coins are worth after tax and the store's fee.
 - A paid coin that's worth less than a cent may have a cash value of 0.00. A later coin of its pack
   makes that up.
 - Coins don't expire, and there are no refunds.

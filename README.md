@@ -75,25 +75,61 @@ receipts: three coins that cost 1.00 are worth 0.33, 0.34 and 0.33.
 
 ## What's proved
 
-For every call of the library that returns:
+The claims are on `Viewer.buy`, `Viewer.send`, `History.receipts` and the types that they use. They
+speak of all that a viewer has bought and sent, through records that exist only in proofs.
 
-- A gift takes exactly its coins, in the stated order, and each purchase loses just the coins that
-  the receipt shows. It's refused only if there are too few coins, and then nothing changes.
+**Coins**
+- A gift takes exactly its coins, in the stated order. Every coin that was bought is either still
+  held or was spent once. A gift is refused just when there are too few, and then nothing changes.
+- Each draw on a receipt has the store of the purchase that it names, and its coins' part of that
+  purchase's price, tax and fee, rounded as above. The cash is less than a cent from its exact
+  value, and so are the tax and the fee from their percents of that cash without its tax.
 - Bonus coins have no cash value.
+- However a pack's coins are split among gifts, their cash, tax and fee add up to those of one gift.
+  Once its paid coins are all spent, the cash has added up to its full price.
+
+**Shares**
 - Tax, store fees and the shares add up to the gift's cash value exactly. None can be negative.
-- Once a pack's paid coins are spent, their cash values have added up to its full price.
-- The app and the agency get their percents to within a cent. So does the first co-host, and each
-  later co-host gets one more cent of leeway than the one before.
-- Within one pack's coins, the cash, tax and fee follow the rounding above.
+- The gifts under one deal have together paid everyone exactly what one gift with the same proceeds
+  would. Proceeds are what's left after tax and the store's fee. Of them, the creator has their
+  exact percent to within a cent, plus half a cent for each co-host.
+- On each receipt, the app and the agency are less than a cent from their percents. The creator is
+  within a cent for each co-host of what the co-hosts' percents leave.
+- Co-hosts who are all on the same percent are less than a cent off in a deal's total, and so on its
+  first gift, and less than two cents off on any receipt, however many there are.
+- On any percents, a co-host is off by less than a cent, plus a part of a cent for each co-host
+  before them. That part is their percent divided by what the earlier percents leave. So the 50th of
+  a thousand on 0.1% has 1.05 cents of leeway, but one who takes all that 49 others leave has 50.
+  [NOTES.md](NOTES.md) shows that much of that can really happen.
+
+**Histories**
+- A history gets one receipt for each gift, in order. Each follows the history's terms and the rules
+  above, and spends only coins that were bought before it.
+- It's refused just when a gift can't be afforded or a purchase is too large to count, and the
+  refusal has the index of the first such event.
+
+**Overflow**
+- In the library and the command, no arithmetic overflows and no index or value is out of range,
+  apart from a count of 2^63 purchases.
+
+## Where the proofs stop
+
+- A deal's proceeds depend on which of a pack's coins its gifts happened to spend. If gifts to two
+  creators take turns, one of them can get the pack's odd cent every time. That's the first open
+  question in [NOTES.md](NOTES.md).
+- They start from a history that has been read, and end at the receipts, before those are printed.
+- They cover calls that return. Running out of memory isn't ruled out, nor is a panic inside the
+  standard library, or the one in the report if a creator's percent can't be worked out.
 
 ## What's only tested
 
-- That a receipt has the right pack's tax, fee and cash for each coin, and that many small gifts pay
-  everyone what one large gift would. Generated histories are compared with a model that follows
-  each coin by itself.
-- That no call panics, even with the largest amounts.
-- Reading a history, and printing receipts as text or JSON. A million purchases and a million gifts
-  take about 5 seconds and 1.5 GB of memory, or 2.3 GB with `--json`.
+- Reading a history, printing receipts as text or JSON, the messages and the exit codes.
+- That a receipt has a single draw for the coins of one kind from one purchase. Generated histories
+  are compared with a model that follows each coin by itself, which also checks the amounts again.
+- A long history, through the built program. By hand, a million purchases and a million gifts take
+  about 5 seconds and 1.5 GB of memory, or 2.3 GB with `--json`.
+
+## What's checked at run time
 
 Ranges, such as a percent's, are checked as a history is read. A library caller who builds a value
 that's out of range gets a compile error or a panic.

@@ -75,6 +75,25 @@ test "gifts to one creator don't shift the odd cents of another" {
   expect (mia, leo) == (0.25, 0.25)
 }
 
+// This is where rule 6 stops, and NOTES.md has it as an open question.
+test "gifts that take turns in a pack get its odd cents as they fall" {
+  var viewer = Viewer.new(), mia: Money = 0, leo: Money = 0
+  viewer.buy(Purchase { store: "Web", price: 0.50, paid_coins: 100 })
+  for _ in 0..50 {
+    mia += viewer.send(gift_to("Mia", 1), terms).cash_value
+    leo += viewer.send(gift_to("Leo", 1), terms).cash_value
+  }
+
+  expect (mia, leo) == (0.50, 0)
+}
+
+test "viewers with the same coins differ if their running totals do" {
+  var to_mia = viewer_with_two_packs(), to_leo = viewer_with_two_packs()
+  _ = to_mia.send(gift_to("Mia", 10), terms)
+  _ = to_leo.send(gift_to("Leo", 10), terms)
+  expect to_mia.wallet == to_leo.wallet and to_mia != to_leo
+}
+
 const usual = Recipients {
   creator: "Mia",
   agency: Partner { name: "Starlight", percent: 20 },
