@@ -125,13 +125,7 @@ fn add_up(draws: [Draw]) -> (Money, Money, Money) {
   claim result.1.units + result.2.units <= result.0.units
 
   var cash_value: Money = 0, tax: Money = 0, store_fees: Money = 0
-  for at, draw in draws {
-    invariant cash_value.units == cash_in(draws[..at])
-    invariant tax.units == draws[..at].sum(each => each.tax.units)
-    invariant store_fees.units == draws[..at].sum(each => each.store_fee.units)
-    invariant tax.units + store_fees.units <= cash_value.units
-
-    prove cash_in(draws[..at + 1]) <= cash_in(draws)
+  for draw in draws {
     cash_value += draw.cash_value
     tax += draw.tax
     store_fees += draw.store_fee

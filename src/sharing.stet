@@ -181,6 +181,8 @@ fn pay_cohosts(edit pool: Span, cohosts: Cohosts) -> List<Payout> {
   for at, cohost in cohosts {
     // What's left has drifted from its exact value by at most a cent for each co-host so far.
     invariant (pool.amount().units * whole - cents * unassigned).abs() <= at * whole
+
+    // The co-hosts so far are paid, and each end of the span is what they'd leave of that total.
     invariant pays_cohosts(payouts, cohosts[..at], cents)
     invariant unassigned == unassigned_by(cohosts[..at])
     invariant pool.start.units == left_after(start, cohosts[..at])
@@ -196,6 +198,7 @@ fn pay_cohosts(edit pool: Span, cohosts: Cohosts) -> List<Payout> {
       proof rounding_adds_under_a_cent(cents, left, amount.units, part, unassigned, at)
     }
 
+    // This step makes the proof much quicker.
     prove is_cohosts_part(amount.units, cents, part, unassigned, at)
     unassigned -= part
     payouts.push(Payout { name: cohost.name, amount })

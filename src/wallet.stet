@@ -235,6 +235,7 @@ pub fn Wallet.spend(edit self, coins: Coins, order: SpendingOrder) -> List<Draw>
 
   var draws = List<Draw>(), needed = coins
   while needed > 0 {
+    // Each of the claims above holds for the coins that have been spent so far.
     invariant 0 <= needed <= @coins and draws.sum(draw => draw.coins) + needed == coins
     invariant accounts_for(draws, old @lots(), @lots())
     invariant follows_order(draws, @lots(), order)

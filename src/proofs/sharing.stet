@@ -18,7 +18,6 @@ proof fn rounding_adds_under_a_cent(
   claim ((left - cut) * whole - pool * (unassigned - part)).abs() < (slack + 1) * whole
 
   drift = left * whole - pool * unassigned
-  prove (part * drift).abs() <= part * slack * whole
   prove ((unassigned - part) * drift).abs() <= unassigned * slack * whole
 }
 
@@ -34,7 +33,6 @@ pub proof fn equal_cohosts_are_within_a_cent(pool: Int, cohosts: Cohosts, at: In
     (low, high) = (pool * part / whole, (pool * part + whole - 1) / whole)
     next_share_stays_between(pool, cohosts, at, low, high)
     has_room_for(cohosts, at)
-    rounds_between(left_after(pool, cohosts[..at]), part, unassigned_by(cohosts[..at]), low, high)
   }
 }
 
@@ -70,8 +68,6 @@ proof fn next_share_stays_between(pool: Int, cohosts: Cohosts, at: Int, low: Int
   if at > 0 {
     next_share_stays_between(pool, cohosts, at - 1, low, high)
     has_room_for(cohosts, at)
-    prove cohosts[..at][..at - 1] == cohosts[..at - 1]
-    prove unassigned_by(cohosts[..at - 1]) == unassigned + part
     rounds_between(left_after(pool, cohosts[..at - 1]), part, unassigned + part, low, high)
   }
 }
@@ -111,7 +107,8 @@ pub proof fn creator_keeps_their_percent(proceeds: Int, app_percent: Percent, to
   left = proceeds - nearest(proceeds, app_percent.units, whole)
   pool = left - nearest(left, whole - after_agency, whole)
   cohosts_leave_their_percent(pool, to.cohosts, to.cohosts.size)
-  prove to.cohosts[..to.cohosts.size] == to.cohosts
+
+  // The agency's rounding is added to the app's, and then the co-hosts' to that.
   errors_add(left, proceeds * after_app, whole, 1, pool, after_agency, 1)
   errors_add(
     pool,
@@ -141,7 +138,6 @@ proof fn errors_add(
   claim 2 * (next * scale * whole - exact * part).abs() <= (halves + more) * scale * whole
 
   prove 2 * ((rough * scale - exact) * part).abs() <= halves * scale * whole
-  prove 2 * ((next * whole - rough * part) * scale).abs() <= more * scale * whole
 }
 
 proof fn cohosts_leave_their_percent(pool: Int, cohosts: Cohosts, count: Int) {
@@ -155,10 +151,6 @@ proof fn cohosts_leave_their_percent(pool: Int, cohosts: Cohosts, count: Int) {
   if count > 0 {
     at = count - 1
     cohosts_leave_their_percent(pool, cohosts, at)
-    has_room_for(cohosts, at)
-    prove cohosts[..count][..at] == cohosts[..at]
-    prove unassigned_by(cohosts[..count])
-      == unassigned_by(cohosts[..at]) - cohosts[at].percent.units
     if cohosts[at].percent > 0 {
       rounding_adds_half_a_cent(
         pool,
