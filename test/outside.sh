@@ -1,5 +1,5 @@
 #!/bin/sh
-# Adds the library to a new project, as an app would, and traces a gift from there.
+# Adds the library to a new project, as an app would, and checks that all of it works from there.
 set -eu
 
 library=$(cd "$(dirname "$0")/.." && pwd)
@@ -10,9 +10,27 @@ stet new "$work/app" tool empty > /dev/null
 cd "$work/app"
 stet add "$library" video/gifts
 
+# Every module that says it's public can be imported, and each of its public types can be compared.
+# Inside the library, `==` also works on types that an app couldn't use it on.
+(cd "$library" && find . -name '*.stet' -not -path './tmp/*' -not -path './out/*') |
+  while read -r file; do
+    grep -q '^pub module' "$library/$file" || continue
+    module=$(basename "$file" .stet)
+    path=video/gifts/$module
+    [ "$module" = gifts ] && path=video/gifts
+    sed -nE 's/^pub (type|data|table) ([A-Za-z]+).*/\2/p' "$library/$file" | {
+      echo "import $path"
+      while read -r type; do
+        echo "pub fn same_$type(a: $module.$type, b: $module.$type) -> Bool { a == b }"
+      done
+    } > "src/uses_$module.stet"
+  done
+
 cat > src/main.tests <<'END'
 import video/gifts { Gift, Terms, Viewer }
+import video/gifts/history { History }
 import video/gifts/packs { Purchase }
+import video/gifts/report
 import video/gifts/sharing { Recipients }
 
 const pack = Purchase { store: "Phone store", price: 5, paid_coins: 500, store_fee_percent: 30 }
@@ -24,6 +42,19 @@ test "an app can trace a gift" {
   viewer.buy(pack)
   expect viewer.send(gift, terms).shares.creator.amount == 0.35
 }
+
+test "an app can print a history's receipts, or why it was refused" {
+  receipts = History { terms, events: [:purchase(pack), :gift(gift)] }.receipts()
+  expect report.text(receipts[0]).starts_with("Confetti, 100 coins: Mia gets 0.35 of the 1.00 paid")
+
+  _ = History { terms, events: [:gift(gift)] }.receipts() catch e {
+    expect "{e}" == `"events[0]": the gift costs 100 coins, but the viewer has 0`
+    return
+  }
+
+  expect false
+}
 END
 
+stet check
 stet test
