@@ -6,8 +6,8 @@ it.
 
 ## The command
 
-    stet build
-    tmp/main examples/galaxy.json
+    stet build src/gift-trace/main.stet -o tmp/gift-trace
+    tmp/gift-trace examples/galaxy.json
 
 prints
 
@@ -47,12 +47,13 @@ A history, such as [examples/galaxy.json](examples/galaxy.json), has the app's `
 
 ## The library
 
-Start from `Viewer` in [src/gifts.stet](src/gifts.stet). From a module in src/:
+Add it to your project with `stet add THIS_FOLDER video/gifts`, and start from `Viewer` in
+[gifts.stet](gifts.stet):
 
 ```stet
-import ./gifts { Gift, Terms, Viewer }
-import ./packs { Purchase }
-import ./sharing { Recipients }
+import video/gifts { Gift, Terms, Viewer }
+import video/gifts/packs { Purchase }
+import video/gifts/sharing { Recipients }
 
 test "Mia gets 0.35 of a gift of 100 coins" {
   var viewer = Viewer.new()

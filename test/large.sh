@@ -3,6 +3,10 @@
 # every cent that was paid.
 set -eu
 
+work=$(mktemp -d)
+trap 'rm -rf "$work"' EXIT
+cd "$work"
+
 packs=${PACKS:-50000}
 
 # Each pack has 77 coins. Small gifts to many creators spend 40 for each pack, and then one gift

@@ -7,6 +7,10 @@ if [ ! -w /dev/full ]; then
   exit 0
 fi
 
+work=$(mktemp -d)
+trap 'rm -rf "$work"' EXIT
+cd "$work"
+
 echo '{"terms": {"spending_order": "paid_first", "app_percent": 50}, "events": []}' > history.json
 "$PROGRAM" --json history.json > /dev/full 2> errors
 code=$?

@@ -51,6 +51,9 @@ pub type Wallet {
       == coins_bought(@ledger.purchases(), number, kind)
   }
 
+// This lets other packages compare a Wallet, and so a Viewer.
+pub Wallet is Equal
+
 spec fn match_ledger(lots: [Lot], purchases: [Purchase], draws: [Draw]) -> Bool {
   every lot in lots {
     1 <= lot.purchase_number <= purchases.size

@@ -1,8 +1,8 @@
 // These tests run the real main on a simulated machine.
+import gifts { Receipt }
 import server/scenarios { CommandResult, run_command }
-import ./gifts { Receipt }
 
-const galaxy: Str = embed "../examples/galaxy.json"
+const galaxy: Str = embed "../../examples/galaxy.json"
 
 fn with_tool(scene: fn()) {
   scenarios.run(main, autostart: false, files: [("galaxy.json", galaxy)], scene)

@@ -4,11 +4,11 @@
 must only panic explicitly
 
 import cli
+import history { History }
 import io
 import json
+import report
 import system
-import ./history { History }
-import ./report
 
 // Shows where the money behind each of a viewer's gifts goes.
 data Options {
