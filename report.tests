@@ -64,3 +64,32 @@ test "the creator's percent is rounded to the nearest tenth" {
   expect percent_of(1, 3) == "33.3"
   expect percent_of(0.01, 20) == "0.1"
 }
+
+test "one long name doesn't pad the other rows" {
+  long = "x".repeat(200)
+  var viewer = Viewer.new()
+  viewer.buy(Purchase { store: long, price: 4, paid_coins: 1 })
+  viewer.buy(Purchase { store: "Web", price: 6, paid_coins: 1 })
+  to = Recipients {
+    creator: "Mia",
+    cohosts: [Partner { name: long, percent: 20 }, Partner { name: "Leo", percent: 30 }],
+  }
+
+  terms = Terms { spending_order: :paid_first, app_percent: 0 }
+  expect text(viewer.send(Gift { name: "Rose", coins: 2, to }, terms)) == """
+    Rose, 2 coins: Mia gets 5.00 of the 10.00 paid (50.0%)
+
+    Purchase  Kind  Coins  Cash   Tax  Store fee
+    #1 {long}  paid  1  4.00  0.00  0.00
+    #2 Web    paid      1  6.00  0.00       0.00
+
+    Tax            0.00
+    Store fees     0.00
+    App            0.00
+    Co-host: {long}  2.00
+    Co-host: Leo   3.00
+    Creator: Mia   5.00
+    Cash value    10.00
+
+    """
+}
