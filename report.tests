@@ -93,3 +93,37 @@ test "one long name doesn't pad the other rows" {
 
     """
 }
+
+type Repeats = Int where 0 <= it <= 2000
+data AnyName { piece: Text, repeats: Repeats }
+
+fn AnyName.spelled(self) -> Text { @piece.repeat(@repeats) }
+
+test "whatever the names, a receipt has every row, and grows no faster than they do" (
+  gift: AnyName,
+  creator: AnyName,
+  agency: AnyName,
+  stores: List<AnyName>,
+  cohosts: List<AnyName>,
+) {
+  var viewer = Viewer.new()
+  viewer.buy(Purchase { store: "Web", price: 1, paid_coins: 1 })
+  for store in stores {
+    viewer.buy(Purchase { store: store.spelled(), price: 1, paid_coins: 1 })
+  }
+
+  to = Recipients {
+    creator: creator.spelled(),
+    agency: Partner { name: agency.spelled(), percent: 10 },
+    cohosts: cohosts.map(cohost => Partner { name: cohost.spelled(), percent: 0.01 }),
+  }
+
+  terms = Terms { spending_order: :paid_first, app_percent: 50 }
+  report = text(viewer.send(Gift { name: gift.spelled(), coins: stores.size + 1, to }, terms))
+  lines = 11 + stores.size + cohosts.size
+  expect report.lines().size == lines
+
+  // The creator is named twice, and a control character is replaced by three bytes.
+  names = [gift, creator, creator, agency] + stores + cohosts
+  expect report.size <= 3 * names.sum(name => name.spelled().size) + 150 * lines
+}
