@@ -40,4 +40,5 @@
   gifts' coins are worth after tax and the store's fee.
 - A paid coin that's worth less than a cent may have a cash value of 0.00. A later coin of its pack
   makes that up.
+- On a printed receipt, a row whose label is over 80 columns wide isn't lined up with the others.
 - Coins don't expire, and there are no refunds.

@@ -120,7 +120,7 @@ speak of all that a viewer has bought and sent, through records that exist only 
   question in [NOTES.md](NOTES.md).
 - They start from a history that has been read, and end at the receipts, before those are printed.
 - They cover calls that return. Running out of memory isn't ruled out, nor is a panic inside the
-  standard library, or the one in the report if a creator's percent can't be worked out.
+  standard library, or the two in report.stet, for a percent or a table that can't be worked out.
 
 ## What's only tested
 

@@ -6,6 +6,9 @@ import unicode
 import ./gifts { Receipt }
 import ./money { Money }
 
+// A cell that's wider than a terminal can't be lined up with anything.
+const widest_padded_cell = 80
+
 pub fn text(receipt: Receipt) -> Text {
   "{headline(receipt)}\n\n{coins_table(receipt)}\n{shares_table(receipt)}"
 }
@@ -36,7 +39,7 @@ fn coins_table(receipt: Receipt) -> Text {
     ])
   }
 
-  unicode.format_table(rows, [:left, :left, :right, :right, :right, :right])
+  format_rows(rows, [:left, :left, :right, :right, :right, :right])
 }
 
 fn shares_table(receipt: Receipt) -> Text {
@@ -51,7 +54,35 @@ fn shares_table(receipt: Receipt) -> Text {
   for cohost in shares.cohosts { rows.push(["Co-host: {cohost.name}", amount(cohost.amount)]) }
   rows.push(["Creator: {shares.creator.name}", amount(shares.creator.amount)])
   rows.push(["Cash value", amount(receipt.cash_value)])
-  unicode.format_table(rows, [:left, :right])
+  format_rows(rows, [:left, :right])
+}
+
+// Lines the rows up in columns. A row with a very long label is laid out by itself, since padding
+// every other row to match would make a receipt as large as that label times its rows.
+fn format_rows(rows: [List<Text>], alignments: [unicode.Align]) -> Text {
+  if rows.all(row => is_narrow(row)) { return unicode.format_table(rows, alignments) }
+
+  narrow_table = unicode.format_table(rows.filter(row => is_narrow(row)), alignments)
+  var lines_left = narrow_table.lines().reversed(), output = ""
+  for row in rows {
+    if is_narrow(row) {
+      line = lines_left.pop() else panic("a table has one line for each row")
+      output.add("{line}\n")
+    } else {
+      output.add(unicode.format_table([row], alignments))
+    }
+  }
+
+  output
+}
+
+// A cell has no more columns than bytes, so most needn't be measured. The rest are measured as
+// they're printed, since a control character has no width until it's replaced.
+fn is_narrow(row: [Text]) -> Bool {
+  row.all(
+    cell => cell.size <= widest_padded_cell
+      or unicode.display_width(printf.replace_control_chars(cell)) <= widest_padded_cell
+  )
 }
 
 fn amount(money: Money) -> Text { money.text().with_commas() }

@@ -127,3 +127,9 @@ test "whatever the names, a receipt has every row, and grows no faster than they
   names = [gift, creator, creator, agency] + stores + cohosts
   expect report.size <= 3 * names.sum(name => name.spelled().size) + 150 * lines
 }
+
+test "rows are lined up with a label of up to 80 columns, however it's spelled" {
+  (letter, count) = each(("x", 80), ("é", 80), ("美", 40), ("\n", 80))
+  expect format_rows([["a", "1"], [letter.repeat(count), "2"]], []).lines()[0].size == 83
+  expect format_rows([["a", "1"], [letter.repeat(count + 1), "2"]], []).lines()[0] == "a  1"
+}
