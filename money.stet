@@ -10,6 +10,10 @@ pub type Percent = Decimal(4) where 0 <= it <= 100
 // 100%, counted as a Percent's `units` are.
 pub const whole = 1_000_000
 
+// The code and its claims share these two scales, so no other claim would notice a slip in one.
+claim whole == Percent(100).units
+claim Money.units(100) == 1
+
 pub data Fraction { numerator: Int, denominator: Int }
   where 0 <= numerator <= denominator and denominator >= 1
 
