@@ -116,8 +116,9 @@ speak of all that a viewer has bought and sent, through records that exist only 
 ## Where the proofs stop
 
 - A deal's proceeds depend on which of a pack's coins its gifts happened to spend. If gifts to two
-  creators take turns, one of them can get the pack's odd cent every time. That's the first open
-  question in [NOTES.md](NOTES.md).
+  creators take turns, one of them can get the pack's odd cent, or bear its fee, every time. That's
+  the first open question in [NOTES.md](NOTES.md).
+- They're about one viewer. Over many viewers, the app can get every odd cent, which is the second.
 - They start from a history that has been read, and end at the receipts, before those are printed.
 - They cover calls that return. Running out of memory isn't ruled out, nor is a panic inside the
   standard library, or the two in report.stet, for a percent or a table that can't be worked out.

@@ -75,7 +75,7 @@ test "gifts to one creator don't shift the odd cents of another" {
   expect (mia, leo) == (0.25, 0.25)
 }
 
-// This is where rule 6 stops, and NOTES.md has it as an open question.
+// The next three tests show where rule 6 stops, and NOTES.md has those as open questions.
 test "gifts that take turns in a pack get its odd cents as they fall" {
   var viewer = Viewer.new(), mia: Money = 0, leo: Money = 0
   viewer.buy(Purchase { store: "Web", price: 0.50, paid_coins: 100 })
@@ -85,6 +85,32 @@ test "gifts that take turns in a pack get its odd cents as they fall" {
   }
 
   expect (mia, leo) == (0.50, 0)
+}
+
+test "gifts that take turns bear the store's fee as it falls, pack after pack" {
+  var viewer = Viewer.new(), earned = List.filled<Money>(10, 0)
+  for _ in 0..100 {
+    viewer.buy(Purchase { store: "Phone store", price: 1, paid_coins: 100, store_fee_percent: 30 })
+    for coin in 0..100 {
+      earned[coin % 10] += viewer.send(gift_to("{coin % 10}", 1), terms).shares.creator.amount
+    }
+  }
+
+  // One gift of a creator's 1,000 coins would have paid them 3.50.
+  expect earned == [5, 0, 5, 5, 0, 5, 5, 5, 0, 5]
+}
+
+test "the app gets the first cent from every viewer" {
+  var app: Money = 0, mia: Money = 0
+  for _ in 0..1000 {
+    var viewer = Viewer.new()
+    viewer.buy(Purchase { store: "Web", price: 1, paid_coins: 100 })
+    shares = viewer.send(gift_to("Mia", 1), terms).shares
+    app += shares.app
+    mia += shares.creator.amount
+  }
+
+  expect (app, mia) == (10, 0)
 }
 
 test "viewers with the same coins differ if their running totals do" {
