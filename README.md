@@ -27,7 +27,8 @@ prints
     Cash value         17.00
 
 With no file it reads standard input, and `--json` prints the receipts as JSON. It exits with 1 if
-the history is refused, 2 for a wrong option or a file that it can't read, and 3 if output is lost.
+the history is refused, 2 for a wrong option or a file that it can't read, and 3 if the receipts
+can't all be written.
 
 A history, such as [examples/galaxy.json](examples/galaxy.json), has the app's `terms` and a list of
 `events`, oldest first. Each event's `type` is `purchase` or `gift`.
@@ -84,7 +85,8 @@ speak of all that a viewer has bought and sent, through records that exist only 
   held or was spent once. A gift is refused just when there are too few, and then nothing changes.
 - Each draw on a receipt has the store of the purchase that it names, and its coins' part of that
   purchase's price, tax and fee, rounded as above. The cash is less than a cent from its exact
-  value, and so are the tax and the fee from their percents of that cash without its tax.
+  value, the tax from the exact tax that's included in that cash, and the fee from its percent of
+  what the tax leaves.
 - Bonus coins have no cash value.
 - However a pack's coins are split among gifts, their cash, tax and fee add up to those of one gift.
   Once its paid coins are all spent, the cash has added up to its full price.
@@ -128,6 +130,7 @@ speak of all that a viewer has bought and sent, through records that exist only 
 - Reading a history, printing receipts as text or JSON, the messages and the exit codes.
 - That a receipt has a single draw for the coins of one kind from one purchase. Generated histories
   are compared with a model that follows each coin by itself, which also checks the amounts again.
+- That another project can add the library and use each of its public modules.
 - A long history, through the built program. By hand, a million purchases and a million gifts take
   about 5 seconds and 1.5 GB of memory, or 2.3 GB with `--json`.
 

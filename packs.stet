@@ -64,8 +64,8 @@ pub spec fn Draw.comes_from(self, purchase: Purchase, spent: Int) -> Bool {
     and @store_fee.units == purchase.fee_of_first(end, @kind) - purchase.fee_of_first(spent, @kind)
 }
 
-// However it's rounded, the cash is less than a cent from these coins' part of the price, and so
-// are the tax and the fee from their percents of that cash without its tax.
+// However it's rounded, the cash is less than a cent from these coins' part of the price, the tax
+// from the exact tax that's included in that cash, and the fee from its percent of what's left.
 pub spec fn Draw.is_fair_part_of(self, purchase: Purchase) -> Bool {
   (cash, tax, fee) = (@cash_value.units, @tax.units, @store_fee.units)
   with_tax = whole + purchase.tax_percent.units

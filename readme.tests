@@ -1,4 +1,4 @@
-// The example in README.md.
+// The example in README.md, with the imports that it needs inside this package.
 import ./gifts { Gift, Terms, Viewer }
 import ./packs { Purchase }
 import ./sharing { Recipients }
