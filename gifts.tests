@@ -75,8 +75,7 @@ test "gifts to one creator don't shift the odd cents of another" {
   expect (mia, leo) == (0.25, 0.25)
 }
 
-// The next three tests show where rule 6 stops, and NOTES.md has those as open questions.
-test "gifts that take turns in a pack get its odd cents as they fall" {
+test "gifts that take turns in a pack share its cash evenly" {
   var viewer = Viewer.new(), mia: Money = 0, leo: Money = 0
   viewer.buy(Purchase { store: "Web", price: 0.50, paid_coins: 100 })
   for _ in 0..50 {
@@ -84,23 +83,26 @@ test "gifts that take turns in a pack get its odd cents as they fall" {
     leo += viewer.send(gift_to("Leo", 1), terms).cash_value
   }
 
-  expect (mia, leo) == (0.50, 0)
+  expect (mia, leo) == (0.25, 0.25)
 }
 
-test "gifts that take turns bear the store's fee as it falls, pack after pack" {
-  var viewer = Viewer.new(), earned = List.filled<Money>(10, 0)
+test "gifts that take turns bear the store's fee evenly, pack after pack" {
+  var viewer = Viewer.new(), earned = List.filled<Money>(10, 0), app: Money = 0, store: Money = 0
   for _ in 0..100 {
     viewer.buy(Purchase { store: "Phone store", price: 1, paid_coins: 100, store_fee_percent: 30 })
     for coin in 0..100 {
-      earned[coin % 10] += viewer.send(gift_to("{coin % 10}", 1), terms).shares.creator.amount
+      receipt = viewer.send(gift_to("{coin % 10}", 1), terms)
+      earned[coin % 10] += receipt.shares.creator.amount
+      app += receipt.shares.app
+      store += receipt.store_fees
     }
   }
 
-  // One gift of a creator's 1,000 coins would have paid them 3.50.
-  expect earned == [5, 0, 5, 5, 0, 5, 5, 5, 0, 5]
+  expect earned == List.filled<Money>(10, 3.50)
+  expect (app, store) == (35, 30)
 }
 
-test "the app gets the first cent from every viewer" {
+test "a creator gets her share of one coin from each of a thousand viewers" {
   var app: Money = 0, mia: Money = 0
   for _ in 0..1000 {
     var viewer = Viewer.new()
@@ -110,7 +112,7 @@ test "the app gets the first cent from every viewer" {
     mia += shares.creator.amount
   }
 
-  expect (app, mia) == (10, 0)
+  expect (app, mia) == (5, 5)
 }
 
 test "viewers with the same coins differ if their running totals do" {

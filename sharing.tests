@@ -45,7 +45,7 @@ test "a thousand co-hosts on equal percents are each within a cent" {
   }
 }
 
-// The next three tests show why the claims on co-hosts and the creator aren't tighter.
+// The next two tests show why the claims on co-hosts and the creator aren't tighter.
 test "on a later gift, a co-host on an equal percent can be nearly two cents off" {
   // 14% of these 13 cents is 1.82.
   shares = share(Span { start: 0.22, end: 0.35 }, 0, with_cohosts(List.filled(7, Percent(14))))
@@ -57,12 +57,10 @@ test "a large co-host gets the cents that many small ones round away" {
   expect share_first(1, 0, with_cohosts(percents)).cohosts[49].amount == 0.99
 }
 
-test "the creator pays for the cents that many small co-hosts round up" {
+test "many small co-hosts leave the creator her percent" {
   to = with_cohosts(List.filled<Percent>(50, 0.6))
-  expect share_first(1, 0, to).creator.amount == 0.58
-
-  // That's 12 cents under 70%, and the loss doesn't grow with the proceeds.
-  expect share_first(1001, 0, to).creator.amount == 700.58
+  expect share_first(1, 0, to).creator.amount == 0.70
+  expect share_first(1001, 0, to).creator.amount == 700.70
 }
 
 test "a span that's shared in two parts pays everyone the same" (
