@@ -3,6 +3,7 @@ pub module
 
 import json { Json }
 import ./deals { Deals, Settlement, pay_as_one_gift, proceeds_in }
+import ./exact { are_nearly_exact, exact_total }
 import ./ledger { are_traced, cash_in }
 import ./money { Money, Percent }
 import ./packs { Coins, Draw, Purchase }
@@ -36,6 +37,16 @@ pub type Receipt {
 
 pub Receipt is Json
 
+// Whether rounding has left every amount within a few millionths of its exact value, as measured
+// from the price, tax and fee of the packs themselves.
+pub spec fn Receipt.is_nearly_exact(self, gift: Gift, terms: Terms, purchases: [Purchase]) -> Bool {
+  exact_total(:cash, @draws, purchases).is_within(@draws.size, 10_000 * @cash_value.units)
+    and exact_total(:tax, @draws, purchases).is_within(2 * @draws.size, 10_000 * @tax.units)
+    and exact_total(:store_fee, @draws, purchases)
+      .is_within(3 * @draws.size, 10_000 * @store_fees.units)
+    and are_nearly_exact(@shares, @draws, purchases, terms.app_percent, gift.to)
+}
+
 // Whether this is the right receipt for a gift that was sent after these purchases and draws.
 pub spec fn Receipt.is_for(
   self,
@@ -55,6 +66,7 @@ pub spec fn Receipt.is_for(
     })
     and @shares.go_to(gift.to)
     and @shares.follow(terms.app_percent, gift.to)
+    and @is_nearly_exact(gift, terms, purchases)
 }
 
 pub type Viewer { pub readonly wallet: Wallet, pub readonly deals: Deals }
@@ -95,6 +107,11 @@ pub fn Viewer.send(edit self, gift: Gift, terms: Terms) -> Receipt fails NotEnou
     @wallet.ledger.purchases() == old @wallet.ledger.purchases()
       and @wallet.ledger.draws() == old @wallet.ledger.draws() + result.draws
       and result.is_for(gift, terms, @wallet.ledger.purchases(), old @wallet.ledger.draws())
+  }
+
+  // Rounding can't eat anyone's share, whatever was sent before.
+  claim if succeeds {
+    result.is_nearly_exact(gift, terms, @wallet.ledger.purchases())
   }
 
   // With this gift too, the gifts under each deal have paid everyone what one large gift would.

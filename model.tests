@@ -142,3 +142,50 @@ test "any history matches a model that follows each coin" (steps: List<Step>) {
     expect viewer.wallet.coins == held.size
   }
 }
+
+// Every count of paid coins in a Pack divides this, so any coin is a whole number of these parts.
+const parts = 27_720
+
+// The cents of a pack's price that its tax and fee leave.
+fn proceeds_of(pack: Pack) -> Int {
+  without_tax = pack.cents - rounded(pack.cents, pack.tax, 100 + pack.tax)
+  without_tax - rounded(without_tax, pack.fee, 100)
+}
+
+// How much of each million goes to the app, the agency, each co-host and the creator.
+fn exact_rates(deal: Deal) -> List<Int> {
+  pool = (100 - deal.app) * (100 - deal.agency)
+  first: List<Int> = [deal.app * 100 * 100, (100 - deal.app) * deal.agency * 100]
+  first + deal.cohosts.map(percent => pool * percent) + [pool * (100 - deal.cohosts.sum())]
+}
+
+// This doesn't use the model, so that it would notice if the rules for rounding were themselves
+// unfair.
+test "in any history, each share is within a few millionths of its exact value" (
+  steps: List<Step>,
+) {
+  var viewer = Viewer.new(), packs = List<Pack>()
+  for step in steps {
+    match step {
+      :buy(pack) => {
+        packs.push(pack)
+        viewer.buy(purchase_of(pack, packs.size))
+      }
+      :send(coins, _, _) if coins > viewer.wallet.coins => {}
+      :send(coins, order, deal) => {
+        receipt = send(edit viewer, coins, order, deal)
+        proceeds = receipt.draws.filter(draw => draw.kind == :paid).sum(draw => {
+          pack = packs[draw.purchase_number - 1]
+          proceeds_of(pack) * draw.coins * parts / pack.paid
+        })
+
+        // A cent's `rate` in a million is `rate / 100` millionths.
+        slack = 3 * receipt.draws.size + 2 + deal.cohosts.size + Int(deal.agency > 0)
+        rates = exact_rates(deal)
+        for at, share in cents_paid(receipt) {
+          expect (10_000 * share * parts * 100 - proceeds * rates[at]).abs() <= slack * parts * 100
+        }
+      }
+    }
+  }
+}
