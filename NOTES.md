@@ -49,7 +49,8 @@
 - A price needs paid coins, and paid coins need a price. A gift costs at least one coin.
 - A history with an unknown field, or an event that's refused, prints no receipts at all. The
   message names the event by its index, counting from 0.
-- A purchase is refused if the coins held, or all the cents paid, would pass 2^63 - 1.
+- A purchase is refused if the coins held would pass 2^63 - 1, or all that the viewer has paid would
+  pass 9,223,372,036,854.77.
 - A running total belongs to one viewer and one exact deal: the same app percent, and the same
   names and percents in the same order.
 - A paid coin that's worth less than a cent may have a cash value of 0.00. A later coin of its pack

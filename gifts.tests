@@ -171,7 +171,7 @@ test "the largest pack is traced to the cent" {
   var viewer = Viewer.new()
   viewer.buy(Purchase {
     store: "Web",
-    price: Money.units(most),
+    price: 9_223_372_036_854.77,
     paid_coins: most - 1,
     tax_percent: 100,
     store_fee_percent: 99.9999,
@@ -179,6 +179,6 @@ test "the largest pack is traced to the cent" {
 
   first = viewer.send(gift_to("Mia", most - 2), terms)
   last = viewer.send(gift_to("Mia", 1), terms)
-  expect first.cash_value + last.cash_value == Money.units(most)
-  expect first.tax + last.tax == Money.units(1 << 62)
+  expect first.cash_value + last.cash_value == 9_223_372_036_854.77
+  expect first.tax + last.tax == 4_611_686_018_427.39
 }

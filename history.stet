@@ -4,6 +4,7 @@ pub module
 import json { Json }
 import ./deals { Settlement, pay_as_one_gift }
 import ./gifts { Gift, Receipt, Terms, Viewer }
+import ./money { most_paid }
 import ./packs { Draw, Purchase }
 
 pub type Event = purchase(Purchase) | gift(Gift)
@@ -56,7 +57,7 @@ spec fn can_follow(event: Event, before: [Event]) -> Bool {
   match event {
     :gift(gift) => gift.coins <= held
     :purchase(purchase) => held + purchase.paid_coins + purchase.bonus_coins <= Int.max_value()
-      and paid + purchase.price.units <= Int.max_value()
+      and paid + purchase.price.units <= most_paid.units
   }
 }
 

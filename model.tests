@@ -1,16 +1,16 @@
 // Compares the library with a slow model, which keeps every coin by itself, with its own cents.
 import ./gifts { Gift, Receipt, Terms, Viewer }
-import ./money { Money, Percent }
+import ./money { Percent, Price }
 import ./packs { Purchase }
 import ./sharing { Partner, Recipients }
 import ./wallet { NotEnoughCoins, SpendingOrder }
 
 type Few = Int where 0 <= it <= 12
 type SomeCoins = Int where 1 <= it <= 20
-type Price = Int where 1 <= it <= 2000
+type Cents = Int where 1 <= it <= 2000
 type Rate = Int where 0 <= it <= 100
 
-data Pack { cents: Price, paid: Few, bonus: Few, tax: Rate, fee: Rate }
+data Pack { cents: Cents, paid: Few, bonus: Few, tax: Rate, fee: Rate }
 
 // There are only a few deals, so that the same one comes up again.
 table Deal | creator: Str | app: Rate | agency: Rate | cohosts: [Int] {
@@ -70,7 +70,7 @@ fn owed(proceeds: Int, deal: Deal) -> List<Int> {
 fn purchase_of(pack: Pack, number: Int) -> Purchase {
   Purchase {
     store: "Store {number}",
-    price: Money.units(if pack.paid == 0 { 0 } else { pack.cents }),
+    price: Price.units(if pack.paid == 0 { 0 } else { pack.cents }),
     paid_coins: pack.paid,
     bonus_coins: pack.bonus,
     tax_percent: Percent(pack.tax),

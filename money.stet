@@ -1,8 +1,14 @@
 // Amounts of money, and the one way that this library rounds them.
 pub module
 
-// An amount in any one currency that has cents.
+// What a store charges, in any one currency that has cents.
+pub type Price = Decimal(2) where it >= 0
+
+// An amount on a receipt.
 pub type Money = Decimal(2) where it >= 0
+
+// The most that a viewer can pay in all. Any more couldn't be counted in millionths.
+pub const most_paid: Price = 9_223_372_036_854.77
 
 // Four places hold any real tax rate, such as Quebec's 14.975.
 pub type Percent = Decimal(4) where 0 <= it <= 100
@@ -10,9 +16,16 @@ pub type Percent = Decimal(4) where 0 <= it <= 100
 // 100%, counted as a Percent's `units` are.
 pub const whole = 1_000_000
 
-// The code and its claims share these two scales, so no other claim would notice a slip in one.
+// The code and its claims share these scales, so no other claim would notice a slip in one.
 claim whole == Percent(100).units
+claim Price.units(100) == 1
 claim Money.units(100) == 1
+
+pub fn as_money(price: Price) -> Money {
+  require price <= most_paid
+
+  Money.units(price.units)
+}
 
 pub data Fraction { numerator: Int, denominator: Int }
   where 0 <= numerator <= denominator and denominator >= 1

@@ -1,7 +1,7 @@
 // A purchase of coins, and the cash that each of its coins stands for.
 pub module
 
-import ./money { Fraction, Money, Percent, Span, nearest, whole }
+import ./money { Fraction, Money, Percent, Price, Span, as_money, most_paid, nearest, whole }
 
 pub type Coins = Int where it >= 0
 pub type CoinKind = paid | bonus
@@ -9,7 +9,7 @@ pub type CoinKind = paid | bonus
 // A pack of coins. A reward is a pack with no price, whose coins are all bonus coins.
 pub data Purchase {
   store: Text,
-  price: Money = 0,  // All that the viewer paid, including tax.
+  price: Price = 0,  // All that the viewer paid, including tax.
   paid_coins: Coins = 0,
   bonus_coins: Coins = 0,
   tax_percent: Percent = 0,        // Of the price without tax.
@@ -83,8 +83,11 @@ pub type Lot {
   pub readonly spent: Coins,
 }
   claim @spent <= @coins()
+  claim @purchase.price <= most_paid
 
 pub fn Lot.new(purchase_number: Int, take purchase: Purchase, kind: CoinKind) -> Lot {
+  require purchase.price <= most_paid
+
   claim result.purchase_number == purchase_number and result.kind == kind
   claim result.purchase == old purchase and result.spent == 0 and result.cash_spent() == 0
 
@@ -147,7 +150,8 @@ fn Lot.value_of_first(self, coins: Coins) -> Money {
   require coins <= @coins() and @coins() > 0
 
   match @kind {
-    :paid => Fraction { numerator: coins, denominator: @purchase.paid_coins }.of(@purchase.price)
+    :paid =>
+      Fraction { numerator: coins, denominator: @purchase.paid_coins }.of(as_money(@purchase.price))
     :bonus => 0
   }
 }

@@ -2,7 +2,7 @@
 pub module
 
 import ./ledger { Ledger, cash_drawn, cash_in, coins_bought, coins_drawn, coins_unspent, only_if }
-import ./money { Money }
+import ./money { Price, most_paid }
 import ./packs { CoinKind, Coins, Draw, Lot, Purchase }
 
 // Whichever is chosen, coins of the same kind are spent in the order that they were bought.
@@ -32,13 +32,14 @@ pub type Wallet {
   bonus: Deque<Lot> = Deque(),
   pub readonly purchase_count: Int = 0,
   pub readonly coins: Coins = 0,
-  pub readonly total_paid: Money = 0,
+  pub readonly total_paid: Price = 0,
   pub readonly ledger: Ledger = Ledger.new(),
 }
   claim is_queue(@paid.items(), :paid, @purchase_count)
   claim is_queue(@bonus.items(), :bonus, @purchase_count)
   claim @coins == @lots().sum(lot => lot.coins_left())
   claim @purchase_count == @ledger.purchases().size
+  claim @total_paid <= most_paid
   claim @total_paid.units == @ledger.purchases().sum(purchase => purchase.price.units)
   claim @total_paid.units == cash_in(@ledger.draws()) + @lots().sum(lot => lot.cash_left())
   claim @coins == coins_unspent(@ledger.purchases(), @ledger.draws())
@@ -118,7 +119,7 @@ pub fn Wallet.new() -> Wallet {
 
 pub spec fn Wallet.has_room_for(self, purchase: Purchase) -> Bool {
   @coins + purchase.paid_coins + purchase.bonus_coins <= Int.max_value()
-    and @total_paid.units + purchase.price.units <= Int.max_value()
+    and @total_paid.units + purchase.price.units <= most_paid.units
 }
 
 // The purchase has the next number, which holds all of its coins and its whole price, and the
@@ -147,11 +148,11 @@ pub fn Wallet.buy(edit self, purchase: Purchase) fails TotalTooLarge {
   // Every other total is a part of one of these, so none of them can overflow later.
   coins = @coins.checked_add(purchase.paid_coins)?.checked_add(purchase.bonus_coins)
     else fail TotalTooLarge {}
-  total_paid = @total_paid.checked_add(purchase.price) else fail TotalTooLarge {}
+  if purchase.price > most_paid - @total_paid { fail TotalTooLarge {} }
 
   @ledger.add_purchase(purchase)
   @coins = coins
-  @total_paid = total_paid
+  @total_paid += purchase.price
   @purchase_count += 1
   add_lot(edit @paid, @purchase_count, purchase, :paid)
   add_lot(edit @bonus, @purchase_count, purchase, :bonus)
@@ -163,6 +164,8 @@ pub fn Wallet.buy(edit self, purchase: Purchase) fails TotalTooLarge {
 
 fn add_lot(edit lots: Deque<Lot>, number: Int, purchase: Purchase, kind: CoinKind) {
   spec before = (old lots).items()
+
+  require purchase.price <= most_paid
 
   claim lots.items()
     == if purchase.coins_of(kind) > 0 { before + [Lot.new(number, purchase, kind)] } else { before }

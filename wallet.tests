@@ -43,8 +43,19 @@ test "a purchase that would overflow a total changes nothing" {
   purchase = each(
     Purchase { store: "Web", price: 1, paid_coins: most },
     Purchase { store: "Web", bonus_coins: most },
-    Purchase { store: "Web", price: Money.units(most), paid_coins: 1 },
+    Purchase { store: "Web", price: Price.units(most), paid_coins: 1 },
+    Purchase { store: "Web", price: 9_223_372_036_851.28, paid_coins: 1 },
   )
   expect wallet.buy(purchase) fails TotalTooLarge {}
   expect wallet == two_packs()
+}
+
+test "a viewer can pay 9,223,372,036,854.77 in all, and spending it makes no room for more" {
+  var wallet = two_packs()
+  wallet.buy(Purchase { store: "Web", price: 9_223_372_036_851.27, paid_coins: 1 })
+  expect wallet.total_paid == 9_223_372_036_854.77
+
+  _ = wallet.spend(331, :paid_first)
+  expect wallet.buy(Purchase { store: "Web", price: 0.01, paid_coins: 1 }) fails TotalTooLarge {}
+  expect wallet.buy(Purchase { store: "Reward", bonus_coins: 1 }) succeeds
 }
