@@ -1,7 +1,7 @@
 // What each amount on a receipt would be if nothing were rounded. Only claims use this, to say that
 // rounding can't eat anyone's share.
 
-import ./money { Percent, nearest, whole }
+import ./money { Percent, millionths_per_cent, nearest, whole }
 import ./packs { Draw, Purchase }
 import ./sharing { Party, Recipients, Shares }
 
@@ -32,7 +32,7 @@ spec fn portion_of_pack(purchase: Purchase, portion: Portion) -> Int {
   price = purchase.price.units
   tax = nearest(price, purchase.tax_percent.units, whole + purchase.tax_percent.units)
   fee = nearest(price - tax, purchase.store_fee_percent.units, whole)
-  10_000 * match portion {
+  millionths_per_cent * match portion {
     :cash => price
     :tax => tax
     :store_fee => fee
@@ -81,6 +81,6 @@ pub spec fn are_nearly_exact(
 ) -> Bool {
   every party: Party {
     exact_share(party, exact_total(:proceeds, draws, purchases), app_percent, to)
-      .is_within(3 * draws.size + parties_paid(to), 10_000 * shares.cents_to(party))
+      .is_within(3 * draws.size + parties_paid(to), shares.cents_to(party))
   }
 }

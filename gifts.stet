@@ -40,10 +40,9 @@ pub Receipt is Json
 // Whether rounding has left every amount within a few millionths of its exact value, as measured
 // from the price, tax and fee of the packs themselves.
 pub spec fn Receipt.is_nearly_exact(self, gift: Gift, terms: Terms, purchases: [Purchase]) -> Bool {
-  exact_total(:cash, @draws, purchases).is_within(@draws.size, 10_000 * @cash_value.units)
-    and exact_total(:tax, @draws, purchases).is_within(2 * @draws.size, 10_000 * @tax.units)
-    and exact_total(:store_fee, @draws, purchases)
-      .is_within(3 * @draws.size, 10_000 * @store_fees.units)
+  exact_total(:cash, @draws, purchases).is_within(@draws.size, @cash_value.units)
+    and exact_total(:tax, @draws, purchases).is_within(2 * @draws.size, @tax.units)
+    and exact_total(:store_fee, @draws, purchases).is_within(3 * @draws.size, @store_fees.units)
     and are_nearly_exact(@shares, @draws, purchases, terms.app_percent, gift.to)
 }
 

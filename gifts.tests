@@ -2,6 +2,9 @@ import ./sharing { Partner, Payout }
 
 const terms = Terms { spending_order: :pack_by_pack, app_percent: 50 }
 
+// Each of these coins is worth one millionth, which can't be split.
+const millionth_coins = Purchase { store: "Web", price: 0.01, paid_coins: 10_000 }
+
 fn viewer_with_two_packs() -> Viewer {
   var viewer = Viewer.new()
   viewer.buy(Purchase {
@@ -64,15 +67,15 @@ test "single coins pay the creator what one large gift does" {
   expect earned == 8.30
 }
 
-test "gifts to one creator don't shift the odd cents of another" {
+test "gifts to one creator don't shift the odd millionths of another" {
   var viewer = Viewer.new(), mia: Money = 0, leo: Money = 0
-  viewer.buy(Purchase { store: "Web", price: 1, paid_coins: 100 })
+  viewer.buy(millionth_coins)
   for _ in 0..50 {
     mia += viewer.send(gift_to("Mia", 1), terms).shares.creator.amount
     leo += viewer.send(gift_to("Leo", 1), terms).shares.creator.amount
   }
 
-  expect (mia, leo) == (0.25, 0.25)
+  expect (mia, leo) == (0.000025, 0.000025)
 }
 
 test "gifts that take turns in a pack share its cash evenly" {
@@ -142,9 +145,9 @@ test "a deal that differs in any one way has its own running total" {
     (terms, Recipients { ..usual, cohosts: [leo, Partner { ..ana, percent: 10.0001 }] }),
   )
 
-  // With one total for both deals, the app would get the cent of every gift to the first.
+  // With one total for both deals, the app would get all of every gift to the first.
   var viewer = Viewer.new(), app: Money = 0, mia: Money = 0
-  viewer.buy(Purchase { store: "Web", price: 4, paid_coins: 400 })
+  viewer.buy(millionth_coins)
   for _ in 0..200 {
     shares = viewer.send(Gift { name: "Rose", coins: 1, to: usual }, terms).shares
     app += shares.app
@@ -152,21 +155,22 @@ test "a deal that differs in any one way has its own running total" {
     _ = viewer.send(Gift { name: "Rose", coins: 1, to: other }, other_terms)
   }
 
-  expect (app, mia) == (1, 0.52)
+  expect (app, mia) == (0.000100, 0.000052)
 }
 
 test "a running total is kept when the gift, the pack and the spending order change" {
   var viewer = Viewer.new(), mia: Money = 0
   for order in SpendingOrder.all {
-    viewer.buy(Purchase { store: order.name, price: 0.01, paid_coins: 1 })
+    viewer.buy(Purchase { ..millionth_coins, store: order.name })
     gift = Gift { name: order.name, coins: 1, to: Recipients { creator: "Mia" } }
     mia += viewer.send(gift, Terms { ..terms, spending_order: order }).shares.creator.amount
+    _ = viewer.send(gift_to("Leo", 9999), terms)
   }
 
-  expect mia == 0.01
+  expect mia == 0.000001
 }
 
-test "the largest pack is traced to the cent" {
+test "the largest pack is traced to the millionth" {
   most = Int.max_value()
   var viewer = Viewer.new()
   viewer.buy(Purchase {

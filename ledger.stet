@@ -101,7 +101,7 @@ pub proof fn pieces_add_up(draws: [Draw], purchases: [Purchase], number: Int) {
   claim cash_drawn(draws, number) == purchase.cash_of_first(coins, :paid)
   claim tax_drawn(draws, number) == purchase.tax_of_first(coins, :paid)
   claim fee_drawn(draws, number) == purchase.fee_of_first(coins, :paid)
-  claim if coins == purchase.paid_coins { cash_drawn(draws, number) == purchase.price.units }
+  claim if coins == purchase.paid_coins { cash_drawn(draws, number) == purchase.cash() }
 
   if not draws.is_empty() { pieces_add_up(draws[..draws.size - 1], purchases, number) }
 }

@@ -1,4 +1,5 @@
-// Compares the library with a slow model, which keeps every coin by itself, with its own cents.
+// Compares the library with a slow model, which keeps every coin by itself, with its own
+// millionths.
 import ./gifts { Gift, Receipt, Terms, Viewer }
 import ./money { Percent, Price }
 import ./packs { Purchase }
@@ -27,16 +28,23 @@ type Step = buy(Pack) | send(coins: SomeCoins, order: SpendingOrder, deal: Deal)
 
 data Coin { purchase: Int, is_bonus: Bool, cash: Int = 0, tax: Int = 0, fee: Int = 0 }
 
-fn rounded(cents: Int, part: Int, out_of: Int) -> Int {
+fn rounded(amount: Int, part: Int, out_of: Int) -> Int {
   if part == 0 { return 0 }
-  cents * part / out_of + if cents * part % out_of * 2 >= out_of { 1 } else { 0 }
+  amount * part / out_of + if amount * part % out_of * 2 >= out_of { 1 } else { 0 }
 }
 
-// The cash, tax and fee of a pack's first coins.
+// The cents of tax and fee that were charged on a whole pack.
+fn charged(pack: Pack) -> (Int, Int) {
+  tax = rounded(pack.cents, pack.tax, 100 + pack.tax)
+  (tax, rounded(pack.cents - tax, pack.fee, 100))
+}
+
+// The cash, tax and fee of a pack's first coins, in millionths.
 fn value_of_first(pack: Pack, coins: Int) -> (Int, Int, Int) {
-  cash = rounded(pack.cents, coins, pack.paid)
-  tax = rounded(cash, pack.tax, 100 + pack.tax)
-  (cash, tax, rounded(cash - tax, pack.fee, 100))
+  (pack_tax, pack_fee) = charged(pack)
+  cash = rounded(pack.cents * 10_000, coins, pack.paid)
+  tax = rounded(cash, pack_tax, pack.cents)
+  (cash, tax, rounded(cash - tax, pack_fee, pack.cents - pack_tax))
 }
 
 fn coins_of(pack: Pack, purchase: Int) -> List<Coin> {
@@ -107,7 +115,7 @@ fn expect_coins(receipt: Receipt, spent: [Coin]) {
   }
 }
 
-fn cents_paid(receipt: Receipt) -> List<Int> {
+fn millionths_paid(receipt: Receipt) -> List<Int> {
   shares = receipt.shares
   first: List<Int> = [shares.app.units, shares.agency?.amount.units else 0]
   first + shares.cohosts.map(cohost => cohost.amount.units) + [shares.creator.amount.units]
@@ -135,7 +143,7 @@ test "any history matches a model that follows each coin" (steps: List<Step>) {
         after = before + line[..coins].sum(coin => coin.cash - coin.tax - coin.fee)
         proceeds[deal] = after
         (was, now) = (owed(before, deal), owed(after, deal))
-        expect cents_paid(receipt) == List.filled_by(now.size, at => now[at] - was[at])
+        expect millionths_paid(receipt) == List.filled_by(now.size, at => now[at] - was[at])
       }
     }
 
@@ -145,12 +153,6 @@ test "any history matches a model that follows each coin" (steps: List<Step>) {
 
 // Every count of paid coins in a Pack divides this, so any coin is a whole number of these parts.
 const parts = 27_720
-
-// The cents of a pack's price that its tax and fee leave.
-fn proceeds_of(pack: Pack) -> Int {
-  without_tax = pack.cents - rounded(pack.cents, pack.tax, 100 + pack.tax)
-  without_tax - rounded(without_tax, pack.fee, 100)
-}
 
 // How much of each million goes to the app, the agency, each co-host and the creator.
 fn exact_rates(deal: Deal) -> List<Int> {
@@ -176,14 +178,15 @@ test "in any history, each share is within a few millionths of its exact value" 
         receipt = send(edit viewer, coins, order, deal)
         proceeds = receipt.draws.filter(draw => draw.kind == :paid).sum(draw => {
           pack = packs[draw.purchase_number - 1]
-          proceeds_of(pack) * draw.coins * parts / pack.paid
+          (tax, fee) = charged(pack)
+          (pack.cents - tax - fee) * draw.coins * parts / pack.paid
         })
 
         // A cent's `rate` in a million is `rate / 100` millionths.
         slack = 3 * receipt.draws.size + 2 + deal.cohosts.size + Int(deal.agency > 0)
         rates = exact_rates(deal)
-        for at, share in cents_paid(receipt) {
-          expect (10_000 * share * parts * 100 - proceeds * rates[at]).abs() <= slack * parts * 100
+        for at, share in millionths_paid(receipt) {
+          expect (share * parts * 100 - proceeds * rates[at]).abs() <= slack * parts * 100
         }
       }
     }

@@ -4,8 +4,10 @@ pub module
 // What a store charges, in any one currency that has cents.
 pub type Price = Decimal(2) where it >= 0
 
-// An amount on a receipt.
-pub type Money = Decimal(2) where it >= 0
+// An amount on a receipt. A coin is worth about a cent, so its shares need much smaller parts.
+pub type Money = Decimal(6) where it >= 0
+
+pub const millionths_per_cent = 10_000
 
 // The most that a viewer can pay in all. Any more couldn't be counted in millionths.
 pub const most_paid: Price = 9_223_372_036_854.77
@@ -19,12 +21,12 @@ pub const whole = 1_000_000
 // The code and its claims share these scales, so no other claim would notice a slip in one.
 claim whole == Percent(100).units
 claim Price.units(100) == 1
-claim Money.units(100) == 1
+claim Money.units(100 * millionths_per_cent) == 1 and Money.units(1_000_000) == 1
 
 pub fn as_money(price: Price) -> Money {
   require price <= most_paid
 
-  Money.units(price.units)
+  Money.units(price.units * millionths_per_cent)
 }
 
 pub data Fraction { numerator: Int, denominator: Int }
@@ -32,6 +34,13 @@ pub data Fraction { numerator: Int, denominator: Int }
 
 pub fn Fraction.percent(percent: Percent) -> Fraction {
   Fraction { numerator: percent.units, denominator: whole }
+}
+
+// The ratio of one price to another. If the total is 0, there's nothing to take.
+pub fn Fraction.ratio(part: Price, total: Price) -> Fraction {
+  require part <= total
+
+  Fraction { numerator: part.units, denominator: if total == 0 { 1 } else { total.units } }
 }
 
 // The whole number that's nearest to `cents * numerator / denominator`. A half goes up.
@@ -43,15 +52,21 @@ pub spec fn nearest(cents: Int, numerator: Int, denominator: Int) -> Int {
   if denominator <= 0 { 0 } else { (2 * cents * numerator + denominator) / (2 * denominator) }
 }
 
-// Returns this fraction of an amount, to the nearest cent.
-pub fn Fraction.of(self, amount: Money) -> Money {
-  claim result.units == nearest(amount.units, @numerator, @denominator)
-  claim result <= amount
-  claim if @numerator == @denominator { result == amount }
+// Returns this fraction of an amount, to the nearest millionth.
+pub fn Fraction.of(self, amount: Money) -> Money { Money.units(@of_units(amount.units)) }
+
+// Returns this fraction of a price, to the nearest cent.
+pub fn Fraction.of_price(self, price: Price) -> Price { Price.units(@of_units(price.units)) }
+
+fn Fraction.of_units(self, units: Int) -> Int {
+  require units >= 0
+
+  claim result == nearest(units, @numerator, @denominator)
+  claim 0 <= result <= units
+  claim if @numerator == @denominator { result == units }
   claim if @numerator == 0 { result == 0 }
 
-  cents = amount.units.mul_div(@numerator, @denominator, :half_up) else never
-  Money.units(cents)
+  units.mul_div(@numerator, @denominator, :half_up) else never
 }
 
 // The money that takes a running total from `start` to `end`.

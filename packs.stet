@@ -1,7 +1,9 @@
 // A purchase of coins, and the cash that each of its coins stands for.
 pub module
 
-import ./money { Fraction, Money, Percent, Price, Span, as_money, most_paid, nearest, whole }
+import ./money {
+  Fraction, Money, Percent, Price, Span, as_money, millionths_per_cent, most_paid, nearest, whole,
+}
 
 pub type Coins = Int where it >= 0
 pub type CoinKind = paid | bonus
@@ -22,18 +24,30 @@ pub spec fn Purchase.coins_of(self, kind: CoinKind) -> Int {
   if kind == :paid { @paid_coins } else { @bonus_coins }
 }
 
-// The cash, tax and store fee that a pack's first coins of one kind stand for, in cents.
+// The tax and the store's fee that were charged on the whole pack, in cents.
+pub spec fn Purchase.tax_cents(self) -> Int {
+  nearest(@price.units, @tax_percent.units, whole + @tax_percent.units)
+}
+
+pub spec fn Purchase.fee_cents(self) -> Int {
+  nearest(@price.units - @tax_cents(), @store_fee_percent.units, whole)
+}
+
+// The pack's whole price, in millionths.
+pub spec fn Purchase.cash(self) -> Int { @price.units * millionths_per_cent }
+
+// The cash, tax and store fee that a pack's first coins of one kind stand for, in millionths.
 pub spec fn Purchase.cash_of_first(self, coins: Int, kind: CoinKind) -> Int {
-  if kind == :bonus { 0 } else { nearest(@price.units, coins, @paid_coins) }
+  if kind == :bonus { 0 } else { nearest(@cash(), coins, @paid_coins) }
 }
 
 pub spec fn Purchase.tax_of_first(self, coins: Int, kind: CoinKind) -> Int {
-  nearest(@cash_of_first(coins, kind), @tax_percent.units, whole + @tax_percent.units)
+  nearest(@cash_of_first(coins, kind), @tax_cents(), @price.units)
 }
 
 pub spec fn Purchase.fee_of_first(self, coins: Int, kind: CoinKind) -> Int {
   without_tax = @cash_of_first(coins, kind) - @tax_of_first(coins, kind)
-  nearest(without_tax, @store_fee_percent.units, whole)
+  nearest(without_tax, @fee_cents(), @price.units - @tax_cents())
 }
 
 // Coins that were spent together from one lot, and the cash behind them.
@@ -64,15 +78,19 @@ pub spec fn Draw.comes_from(self, purchase: Purchase, spent: Int) -> Bool {
     and @store_fee.units == purchase.fee_of_first(end, @kind) - purchase.fee_of_first(spent, @kind)
 }
 
-// However it's rounded, the cash is less than a cent from these coins' part of the price, the tax
-// from the exact tax that's included in that cash, and the fee from its percent of what's left.
+// However it's rounded, the cash is less than a millionth from these coins' part of the price. So
+// is the tax from the pack's own ratio of that cash, and the fee from its ratio of what's left.
 pub spec fn Draw.is_fair_part_of(self, purchase: Purchase) -> Bool {
   (cash, tax, fee) = (@cash_value.units, @tax.units, @store_fee.units)
-  with_tax = whole + purchase.tax_percent.units
-  (@kind == :bonus
-      or (cash * purchase.paid_coins - purchase.price.units * @coins).abs() < purchase.paid_coins)
-    and (tax * with_tax - cash * purchase.tax_percent.units).abs() < with_tax
-    and (fee * whole - (cash - tax) * purchase.store_fee_percent.units).abs() < whole
+  price = purchase.price.units
+  (@kind == :bonus or is_near_part(cash, purchase.cash(), @coins, purchase.paid_coins))
+    and is_near_part(tax, cash, purchase.tax_cents(), price)
+    and is_near_part(fee, cash - tax, purchase.fee_cents(), price - purchase.tax_cents())
+}
+
+// Whether an amount is less than a millionth from `total * part / out_of`, where 0/0 is nothing.
+pub spec fn is_near_part(amount: Int, total: Int, part: Int, out_of: Int) -> Bool {
+  if out_of == 0 { amount == 0 } else { (amount * out_of - total * part).abs() < out_of }
 }
 
 // The paid coins of one purchase, or its bonus coins.
@@ -113,7 +131,7 @@ pub spec fn Lot.cash_spent(self) -> Int { @purchase.cash_of_first(@spent, @kind)
 
 // The cents of the price that no spent coin has accounted for yet.
 pub spec fn Lot.cash_left(self) -> Int {
-  if @kind == :bonus { 0 } else { @purchase.price.units - @cash_spent() }
+  if @kind == :bonus { 0 } else { @purchase.cash() - @cash_spent() }
 }
 
 // Spends the lot's next coins.
@@ -132,9 +150,10 @@ pub fn Lot.spend(edit self, coins: Coins) -> Draw {
   var cash = Span { start: @value_of_first(@spent), end: @value_of_first(@spent + coins) }
   @spent += coins
 
+  (tax_ratio, fee_ratio) = @purchase.tax_and_fee_ratios()
   cash_value = cash.amount()
-  tax = cash.deduct(tax_within_price(@purchase.tax_percent))
-  store_fee = cash.deduct(Fraction.percent(@purchase.store_fee_percent))
+  tax = cash.deduct(tax_ratio)
+  store_fee = cash.deduct(fee_ratio)
   Draw {
     purchase_number: @purchase_number,
     store: @purchase.store,
@@ -154,6 +173,15 @@ fn Lot.value_of_first(self, coins: Coins) -> Money {
       Fraction { numerator: coins, denominator: @purchase.paid_coins }.of(as_money(@purchase.price))
     :bonus => 0
   }
+}
+
+// Tax and the fee were charged in whole cents, so the coins share those amounts and not the
+// percents. The tax is a part of the price, and the fee is a part of the price without tax.
+fn Purchase.tax_and_fee_ratios(self) -> (Fraction, Fraction) {
+  tax = tax_within_price(@tax_percent).of_price(@price)
+  without_tax = @price - tax
+  fee = Fraction.percent(@store_fee_percent).of_price(without_tax)
+  (Fraction.ratio(tax, @price), Fraction.ratio(fee, without_tax))
 }
 
 // A price includes its tax, so a tax of 20% is 20/120 of it.

@@ -31,9 +31,9 @@ test "bonus coins are worth no cash" {
 
 test "a price that doesn't divide is spread over the coins" {
   var lot = Lot.new(1, Purchase { store: "Web", price: 1, paid_coins: 3 }, :paid)
-  expect lot.spend(1).cash_value == 0.33
-  expect lot.spend(1).cash_value == 0.34
-  expect lot.spend(1).cash_value == 0.33
+  expect lot.spend(1).cash_value == 0.333333
+  expect lot.spend(1).cash_value == 0.333334
+  expect lot.spend(1).cash_value == 0.333333
 }
 
 test "a pack that's spent in any pieces has the same price, tax and fee" (

@@ -9,51 +9,91 @@ import ./money { Money }
 // A cell that's wider than a terminal can't be lined up with anything.
 const widest_padded_cell = 80
 
+// How many digits an amount has after its point.
+type Places = Int where 2 <= it <= 6
+
 pub fn text(receipt: Receipt) -> Text {
-  "{headline(receipt)}\n\n{coins_table(receipt)}\n{shares_table(receipt)}"
+  places = places_for(receipt)
+  "{headline(receipt, places)}\n\n{coins_table(receipt, places)}\n{shares_table(receipt, places)}"
 }
 
-fn headline(receipt: Receipt) -> Text {
+// The fewest places that show all of a receipt's amounts exactly, so that they add up as printed.
+// Its cash value, tax and fees are sums of the draws', so they never need more than those do.
+fn places_for(receipt: Receipt) -> Places {
+  shares = receipt.shares
+  var places: Places = 2
+  for draw in receipt.draws {
+    for money in [draw.cash_value, draw.tax, draw.store_fee] { widen(edit places, money) }
+  }
+
+  widen(edit places, shares.app)
+  if shares.agency is some(agency) { widen(edit places, agency.amount) }
+  for cohost in shares.cohosts { widen(edit places, cohost.amount) }
+  widen(edit places, shares.creator.amount)
+  places
+}
+
+// Adds places until they show this amount exactly.
+fn widen(edit places: Places, money: Money) {
+  while money.units % last_place(places) != 0 { places += 1 }
+}
+
+// The millionths that a 1 in the last place stands for.
+table last_place(places: Places) -> Int {
+  2 => 10_000
+  3 => 1000
+  4 => 100
+  5 => 10
+  6 => 1
+}
+
+fn headline(receipt: Receipt, places: Places) -> Text {
   creator = receipt.shares.creator
   coins = "{receipt.coins.with_commas()} {if receipt.coins == 1 { "coin" } else { "coins" }}"
   outcome = if receipt.cash_value == 0 {
     "no cash value, so {creator.name} gets nothing"
   } else {
-    "{creator.name} gets {amount(creator.amount)} of the {amount(receipt.cash_value)} paid"
+    "{creator.name} gets {amount(creator.amount, places)} of the {amount(receipt.cash_value, places)} paid"
       + " ({percent_of(creator.amount, receipt.cash_value)}%)"
   }
 
   printf.replace_control_chars("{receipt.gift}, {coins}: {outcome}")
 }
 
-fn coins_table(receipt: Receipt) -> Text {
+fn coins_table(receipt: Receipt, places: Places) -> Text {
   var rows: List<List<Text>> = [["Purchase", "Kind", "Coins", "Cash", "Tax", "Store fee"]]
   for draw in receipt.draws {
     rows.push([
       "#{draw.purchase_number} {draw.store}",
       draw.kind.name,
       draw.coins.with_commas(),
-      amount(draw.cash_value),
-      amount(draw.tax),
-      amount(draw.store_fee),
+      amount(draw.cash_value, places),
+      amount(draw.tax, places),
+      amount(draw.store_fee, places),
     ])
   }
 
   format_rows(rows, [:left, :left, :right, :right, :right, :right])
 }
 
-fn shares_table(receipt: Receipt) -> Text {
+fn shares_table(receipt: Receipt, places: Places) -> Text {
   shares = receipt.shares
   var rows: List<List<Text>> = [
-    ["Tax", amount(receipt.tax)],
-    ["Store fees", amount(receipt.store_fees)],
-    ["App", amount(shares.app)],
+    ["Tax", amount(receipt.tax, places)],
+    ["Store fees", amount(receipt.store_fees, places)],
+    ["App", amount(shares.app, places)],
   ]
 
-  if shares.agency is some(agency) { rows.push(["Agency: {agency.name}", amount(agency.amount)]) }
-  for cohost in shares.cohosts { rows.push(["Co-host: {cohost.name}", amount(cohost.amount)]) }
-  rows.push(["Creator: {shares.creator.name}", amount(shares.creator.amount)])
-  rows.push(["Cash value", amount(receipt.cash_value)])
+  if shares.agency is some(agency) {
+    rows.push(["Agency: {agency.name}", amount(agency.amount, places)])
+  }
+
+  for cohost in shares.cohosts {
+    rows.push(["Co-host: {cohost.name}", amount(cohost.amount, places)])
+  }
+
+  rows.push(["Creator: {shares.creator.name}", amount(shares.creator.amount, places)])
+  rows.push(["Cash value", amount(receipt.cash_value, places)])
   format_rows(rows, [:left, :right])
 }
 
@@ -85,7 +125,10 @@ fn is_narrow(row: [Text]) -> Bool {
   )
 }
 
-fn amount(money: Money) -> Text { money.text().with_commas() }
+fn amount(money: Money, places: Places) -> Text {
+  digits = money.units % 1_000_000 / last_place(places)
+  "{(money.units / 1_000_000).with_commas()}.{digits.zero_pad(places)}"
+}
 
 fn percent_of(part: Money, total: Money) -> Text {
   tenths = part.units.mul_div(1000, total.units, :half_up) else panic("a share is part of a total")

@@ -30,6 +30,44 @@ test "large amounts have commas" {
   expect report.lines()[0] == "Lion, 1 coin: Mia gets 1,250.00 of the 2,500.00 paid (50.0%)"
 }
 
+test "every amount has the fewest places that show all of them exactly" {
+  (coins, paid) = each(
+    (1, "0.50 of the 1.00"),
+    (4, "0.125 of the 0.250"),
+    (8, "0.0625 of the 0.1250"),
+    (16, "0.03125 of the 0.06250"),
+    (32, "0.015625 of the 0.031250"),
+  )
+
+  report = report_of(Purchase { store: "Web", price: 1, paid_coins: coins }, "Rose", "Mia")
+  expect report.lines()[0] == "Rose, 1 coin: Mia gets {paid} paid (50.0%)"
+}
+
+test "draws that need more places than their totals set the places for the whole receipt" {
+  var viewer = Viewer.new()
+  for _ in 0..2 {
+    viewer.buy(Purchase { store: "Web", price: 0.02, paid_coins: 4 })
+  }
+
+  terms = Terms { spending_order: :paid_first, app_percent: 0 }
+  to = Recipients { creator: "Mia" }
+  _ = viewer.send(Gift { name: "Rose", coins: 3, to }, terms)
+  expect text(viewer.send(Gift { name: "Rose", coins: 2, to }, terms)) == """
+    Rose, 2 coins: Mia gets 0.010 of the 0.010 paid (100.0%)
+
+    Purchase  Kind  Coins   Cash    Tax  Store fee
+    #1 Web    paid      1  0.005  0.000      0.000
+    #2 Web    paid      1  0.005  0.000      0.000
+
+    Tax           0.000
+    Store fees    0.000
+    App           0.000
+    Creator: Mia  0.010
+    Cash value    0.010
+
+    """
+}
+
 test "a name can't add a line to a receipt" {
   forged = "x\nApp  0.00"
   report = report_of(Purchase { store: forged, price: 1, paid_coins: 1 }, forged, forged)
@@ -46,7 +84,7 @@ test "each co-host has a line, in order, and no partner's name can add another" 
   }
 
   terms = Terms { spending_order: :paid_first, app_percent: 0 }
-  expect shares_table(viewer.send(Gift { name: "Rose", coins: 1, to }, terms)) == """
+  expect shares_table(viewer.send(Gift { name: "Rose", coins: 1, to }, terms), 2) == """
     Tax            0.00
     Store fees     0.00
     App            0.00

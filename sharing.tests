@@ -33,28 +33,38 @@ test "a creator who is alone gets all that the app leaves" {
 }
 
 test "co-hosts who round up can't take more than there is" {
-  expect amounts(share_first(0.01, 0, with_cohosts([50, 50, 0]))) == [0, 0.01, 0, 0, 0]
-  expect amounts(share_first(0.02, 0, with_cohosts([25, 25, 25]))) == [0, 0.01, 0, 0.01, 0]
+  one: Money = 0.000001
+  expect amounts(share_first(one, 0, with_cohosts([50, 50, 0]))) == [0, one, 0, 0, 0]
+  expect amounts(share_first(one * 2, 0, with_cohosts([25, 25, 25]))) == [0, one, 0, one, 0]
 }
 
-test "a thousand co-hosts on equal percents are each within a cent" {
-  (percent, pool): (Percent, Money) = each((0.1, 14.99), (0.07, 7.15), (0.0999, 1234.56))
+test "a thousand co-hosts on equal percents are each within a millionth" {
+  (percent, pool): (Percent, Money) = each((0.1, 0.001499), (0.07, 0.000715), (0.0999, 0.123456))
   shares = share_first(pool, 0, with_cohosts(List.filled(1000, percent)))
   for cohost in shares.cohosts {
     expect (cohost.amount.units * whole - pool.units * percent.units).abs() < whole
   }
 }
 
-// The next two tests show why the claims on co-hosts and the creator aren't tighter.
-test "on a later gift, a co-host on an equal percent can be nearly two cents off" {
-  // 14% of these 13 cents is 1.82.
-  shares = share(Span { start: 0.22, end: 0.35 }, 0, with_cohosts(List.filled(7, Percent(14))))
+// The next three tests show why the claims on co-hosts and the creator aren't tighter.
+test "on a later gift, a co-host on an equal percent can be nearly two millionths off" {
+  // 14% of these 13 millionths is 1.82.
+  span = Span { start: 0.000022, end: 0.000035 }
+  shares = share(span, 0, with_cohosts(List.filled(7, Percent(14))))
   expect shares.cohosts.map(cohost => cohost.amount.units) == [2, 2, 2, 2, 2, 2, 0]
 }
 
-test "a large co-host gets the cents that many small ones round away" {
+test "a large co-host gets the millionths that many small ones round away" {
   percents = List.filled<Percent>(49, 0.39) + [80]
-  expect share_first(1, 0, with_cohosts(percents)).cohosts[49].amount == 0.99
+  expect share_first(0.000100, 0, with_cohosts(percents)).cohosts[49].amount == 0.000099
+}
+
+test "the creator pays for the millionths that many small co-hosts round up" {
+  to = with_cohosts(List.filled<Percent>(50, 0.6))
+  expect share_first(0.000100, 0, to).creator.amount == 0.000058
+
+  // That's 12 millionths under 70%, and the loss doesn't grow with the proceeds.
+  expect share_first(1.000100, 0, to).creator.amount == 0.700058
 }
 
 test "many small co-hosts leave the creator her percent" {

@@ -2,7 +2,7 @@
 pub module
 
 import ./ledger { Ledger, cash_drawn, cash_in, coins_bought, coins_drawn, coins_unspent, only_if }
-import ./money { Price, most_paid }
+import ./money { Price, millionths_per_cent, most_paid }
 import ./packs { CoinKind, Coins, Draw, Lot, Purchase }
 
 // Whichever is chosen, coins of the same kind are spent in the order that they were bought.
@@ -41,7 +41,8 @@ pub type Wallet {
   claim @purchase_count == @ledger.purchases().size
   claim @total_paid <= most_paid
   claim @total_paid.units == @ledger.purchases().sum(purchase => purchase.price.units)
-  claim @total_paid.units == cash_in(@ledger.draws()) + @lots().sum(lot => lot.cash_left())
+  claim @total_paid.units * millionths_per_cent
+    == cash_in(@ledger.draws()) + @lots().sum(lot => lot.cash_left())
   claim @coins == coins_unspent(@ledger.purchases(), @ledger.draws())
   claim match_ledger(@paid.items(), @ledger.purchases(), @ledger.draws())
   claim match_ledger(@bonus.items(), @ledger.purchases(), @ledger.draws())
@@ -131,7 +132,7 @@ pub spec fn adds_purchase(purchase: Purchase, before: Wallet, after: Wallet) -> 
     and after.ledger.draws() == before.ledger.draws()
     and coins_left(after.lots(), added, :paid) == purchase.paid_coins
     and coins_left(after.lots(), added, :bonus) == purchase.bonus_coins
-    and cash_left(after.lots(), added) == purchase.price.units
+    and cash_left(after.lots(), added) == purchase.cash()
     and every number: Int, kind: CoinKind {
       if number != added {
         coins_left(after.lots(), number, kind) == coins_left(before.lots(), number, kind)
@@ -177,7 +178,7 @@ fn add_lot(edit lots: Deque<Lot>, number: Int, purchase: Purchase, kind: CoinKin
 
   claim every each: Int {
     cash_left(lots.items(), each)
-      == cash_left(before, each) + only_if(each == number and kind == :paid, purchase.price.units)
+      == cash_left(before, each) + only_if(each == number and kind == :paid, purchase.cash())
   }
 
   lot = Lot.new(number, purchase, kind)
@@ -267,7 +268,7 @@ pub proof fn spent_pack_has_no_cash_left(wallet: Wallet, number: Int) {
 
 // All the gifts together are worth no more than the viewer paid, so no sum of them overflows.
 pub proof fn no_more_is_spent_than_paid(wallet: Wallet) {
-  claim cash_in(wallet.ledger.draws()) <= wallet.total_paid.units
+  claim cash_in(wallet.ledger.draws()) <= wallet.total_paid.units * millionths_per_cent
 
   prove every lot in wallet.lots() { lot.cash_left() >= 0 }
 }

@@ -14,21 +14,21 @@ fn summary(draws: [Draw]) -> Text {
 test "pack by pack, a pack's bonus coins go before the next pack" {
   var wallet = two_packs()
   expect summary(wallet.spend(150, :pack_by_pack))
-    == "#1 100 paid 1.50, #1 10 bonus 0.00, #2 40 paid 0.40"
-  expect summary(wallet.spend(180, :pack_by_pack)) == "#2 160 paid 1.60, #2 20 bonus 0.00"
+    == "#1 100 paid 1.500000, #1 10 bonus 0.000000, #2 40 paid 0.400000"
+  expect summary(wallet.spend(180, :pack_by_pack)) == "#2 160 paid 1.600000, #2 20 bonus 0.000000"
   expect wallet.coins == 0
 }
 
 test "paid coins can go first" {
   var wallet = two_packs()
   expect summary(wallet.spend(315, :paid_first))
-    == "#1 100 paid 1.50, #2 200 paid 2.00, #1 10 bonus 0.00, #2 5 bonus 0.00"
+    == "#1 100 paid 1.500000, #2 200 paid 2.000000, #1 10 bonus 0.000000, #2 5 bonus 0.000000"
 }
 
 test "bonus coins can go first" {
   var wallet = two_packs()
   expect summary(wallet.spend(50, :bonus_first))
-    == "#1 10 bonus 0.00, #2 20 bonus 0.00, #1 20 paid 0.30"
+    == "#1 10 bonus 0.000000, #2 20 bonus 0.000000, #1 20 paid 0.300000"
 }
 
 test "with too few coins, nothing is spent" {

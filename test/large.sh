@@ -1,6 +1,6 @@
 #!/bin/sh
 # Runs a long history through the built program, and checks that the printed shares add up to
-# every cent that was paid.
+# every millionth that was paid.
 set -eu
 
 work=$(mktemp -d)
@@ -29,12 +29,14 @@ awk -v packs="$packs" 'BEGIN {
 
 "$PROGRAM" history.json > receipts
 
-cents=$(awk '/^(Tax|Store fees|App|Agency:|Co-host:|Creator:) / {
-  gsub(/[.,]/, "", $NF)
-  total += $NF
-} END { printf "%d", total }' receipts)
+# An amount has from two to six places.
+millionths=$(awk '/^(Tax|Store fees|App|Agency:|Co-host:|Creator:) / {
+  gsub(/,/, "", $NF)
+  split($NF, digits, ".")
+  total += digits[1] * 1000000 + substr(digits[2] "0000", 1, 6)
+} END { printf "%.0f", total }' receipts)
 
-if [ "$cents" != $((packs * 99)) ]; then
-  echo "the shares add up to $cents cents, but $((packs * 99)) were paid"
+if [ "$millionths" != $((packs * 990000)) ]; then
+  echo "the shares add up to $millionths millionths, but $((packs * 990000)) were paid"
   exit 1
 fi

@@ -43,14 +43,14 @@ test "a receipt shows the coins that were spent, and who gets the money" with sc
 test "receipts can be printed as JSON" with scenarios {
   expected = `[{"gift":"Galaxy","coins":1600,"draws":[`
     + `{"purchase_number":1,"store":"Phone store","kind":"paid","coins":1000,`
-    + `"cash_value":12.00,"tax":2.00,"store_fee":3.00},`
+    + `"cash_value":12.000000,"tax":2.000000,"store_fee":3.000000},`
     + `{"purchase_number":1,"store":"Phone store","kind":"bonus","coins":100,`
-    + `"cash_value":0.00,"tax":0.00,"store_fee":0.00},`
+    + `"cash_value":0.000000,"tax":0.000000,"store_fee":0.000000},`
     + `{"purchase_number":2,"store":"Web","kind":"paid","coins":500,`
-    + `"cash_value":5.00,"tax":0.00,"store_fee":0.20}],`
-    + `"cash_value":17.00,"tax":2.00,"store_fees":3.20,"shares":{"app":5.90,`
-    + `"agency":{"name":"Starlight","amount":1.18},"cohosts":[{"name":"Leo","amount":1.18}],`
-    + `"creator":{"name":"Mia","amount":3.54}}}]`
+    + `"cash_value":5.000000,"tax":0.000000,"store_fee":0.200000}],`
+    + `"cash_value":17.000000,"tax":2.000000,"store_fees":3.200000,"shares":{"app":5.900000,`
+    + `"agency":{"name":"Starlight","amount":1.180000},"cohosts":[{"name":"Leo","amount":1.180000}],`
+    + `"creator":{"name":"Mia","amount":3.540000}}}]`
   printed = CommandResult { stdout: "{json.pretty(expected)}\n" }
   with_tool(() => {
     expect run_command("--json galaxy.json") == printed
