@@ -105,6 +105,24 @@ test "gifts that take turns bear the store's fee evenly, pack after pack" {
   expect (app, store) == (35, 30)
 }
 
+test "gifts that take turns bear the tax evenly too" {
+  var viewer = Viewer.new(), mia: Money = 0, leo: Money = 0
+  viewer.buy(Purchase {
+    store: "Web",
+    price: 15,
+    paid_coins: 1000,
+    tax_percent: 20,
+    store_fee_percent: 30,
+  })
+
+  for _ in 0..500 {
+    mia += viewer.send(gift_to("Mia", 1), terms).shares.creator.amount
+    leo += viewer.send(gift_to("Leo", 1), terms).shares.creator.amount
+  }
+
+  expect (mia, leo) == (2.1875, 2.1875)
+}
+
 test "a creator gets her share of one coin from each of a thousand viewers" {
   var app: Money = 0, mia: Money = 0
   for _ in 0..1000 {
@@ -116,6 +134,38 @@ test "a creator gets her share of one coin from each of a thousand viewers" {
   }
 
   expect (app, mia) == (5, 5)
+}
+
+// The cash value, tax, store fees, and the app's and the creator's shares.
+fn amounts(receipt: Receipt) -> List<Money> {
+  shares = receipt.shares
+  [receipt.cash_value, receipt.tax, receipt.store_fees, shares.app, shares.creator.amount]
+}
+
+test "a pack's coins share the tax and fee that were charged in whole cents" {
+  var viewer = Viewer.new()
+  viewer.buy(Purchase {
+    store: "Web",
+    price: 0.99,
+    paid_coins: 70,
+    tax_percent: 20,
+    store_fee_percent: 30,
+  })
+
+  first = viewer.send(gift_to("Mia", 1), terms)
+  rest = viewer.send(gift_to("Mia", 69), terms)
+  expect amounts(first) == [0.014143, 0.002429, 0.003571, 0.004072, 0.004071]
+  expect amounts(rest) == [0.975857, 0.167571, 0.246429, 0.280928, 0.280929]
+  expect first.cash_value + rest.cash_value == 0.99
+  expect (first.tax + rest.tax, first.store_fees + rest.store_fees) == (0.17, 0.25)
+}
+
+test "three coins for 1.00 differ by a millionth" {
+  var viewer = Viewer.new()
+  viewer.buy(Purchase { store: "Web", price: 1, paid_coins: 3 })
+  expect amounts(viewer.send(gift_to("Mia", 1), terms)) == [0.333333, 0, 0, 0.166667, 0.166666]
+  expect amounts(viewer.send(gift_to("Mia", 1), terms)) == [0.333334, 0, 0, 0.166667, 0.166667]
+  expect amounts(viewer.send(gift_to("Mia", 1), terms)) == [0.333333, 0, 0, 0.166666, 0.166667]
 }
 
 test "viewers with the same coins differ if their running totals do" {

@@ -1,8 +1,9 @@
 // Compares the library with a slow model, which keeps every coin by itself, with its own
 // millionths.
 import ./gifts { Gift, Receipt, Terms, Viewer }
-import ./money { Percent, Price }
+import ./money { Money, Percent, Price }
 import ./packs { Purchase }
+import ./report
 import ./sharing { Partner, Recipients }
 import ./wallet { NotEnoughCoins, SpendingOrder }
 
@@ -121,6 +122,29 @@ fn millionths_paid(receipt: Receipt) -> List<Int> {
   first + shares.cohosts.map(cohost => cohost.amount.units) + [shares.creator.amount.units]
 }
 
+type Printed = Decimal(6)
+
+// Reads the amounts back from a printed receipt, where they're the only words with a point.
+fn expect_printed_exactly(receipt: Receipt) {
+  words = report.text(receipt).words().filter(word => word.has('.') and not word.has('%'))
+  printed = words.map(word => (Printed.read(word) else panic("{word} isn't an amount")).units)
+
+  shares = receipt.shares
+  var amounts = List<Money>()
+  if receipt.cash_value > 0 { amounts.extend([shares.creator.amount, receipt.cash_value]) }
+  for draw in receipt.draws { amounts.extend([draw.cash_value, draw.tax, draw.store_fee]) }
+  amounts.extend([receipt.tax, receipt.store_fees, shares.app])
+  if shares.agency is some(agency) { amounts.push(agency.amount) }
+  for cohost in shares.cohosts { amounts.push(cohost.amount) }
+  amounts.extend([shares.creator.amount, receipt.cash_value])
+  expect printed == amounts.map(amount => amount.units)
+
+  // They all have the same places, and no place past the second is 0 in all of them.
+  places = words.map(word => (word.cut('.').1 else "").size)
+  expect places.all(count => count == places[0])
+  expect places[0] == 2 or (places[0] > 2 and words.any(word => not word.ends_with("0")))
+}
+
 test "any history matches a model that follows each coin" (steps: List<Step>) {
   var viewer = Viewer.new(), held = List<Coin>(), purchases = 0, proceeds = Map<Deal, Int>()
   for step in steps {
@@ -138,6 +162,7 @@ test "any history matches a model that follows each coin" (steps: List<Step>) {
         line = held.sorted_by(coin => place_in_line(coin, order))
         held = copy line[coins..]
         expect_coins(receipt, line[..coins])
+        expect_printed_exactly(receipt)
 
         before = proceeds.get(deal) else 0
         after = before + line[..coins].sum(coin => coin.cash - coin.tax - coin.fee)

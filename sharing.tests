@@ -69,7 +69,7 @@ test "the creator pays for the millionths that many small co-hosts round up" {
 
 test "many small co-hosts leave the creator her percent" {
   to = with_cohosts(List.filled<Percent>(50, 0.6))
-  expect share_first(1, 0, to).creator.amount == 0.70
+  expect amounts(share_first(1, 0, to))[1..] == List.filled<Money>(50, 0.006) + [0.70]
   expect share_first(1001, 0, to).creator.amount == 700.70
 }
 

@@ -58,6 +58,75 @@ test "receipts can be printed as JSON" with scenarios {
   })
 }
 
+// A purchase with these fields, and then a Rose of one coin to Mia.
+fn rose_from(fields: Str) -> Text {
+  `{"type": "purchase", "store": "Web", `
+    + fields
+    + "},"
+    + `{"type": "gift", "name": "Rose", "coins": 1, "to": {"creator": "Mia"}}`
+}
+
+test "a receipt shows parts of a cent" with scenarios {
+  input = history_of(rose_from(`"price": 1.00, "paid_coins": 100`))
+  expected = """
+    Rose, 1 coin: Mia gets 0.005 of the 0.010 paid (50.0%)
+
+    Purchase  Kind  Coins   Cash    Tax  Store fee
+    #1 Web    paid      1  0.010  0.000      0.000
+
+    Tax           0.000
+    Store fees    0.000
+    App           0.005
+    Creator: Mia  0.005
+    Cash value    0.010
+
+    """
+  with_tool(() => {
+    expect run_command("", input: input) == CommandResult { stdout: expected }
+    expect run_command("--json", input: input).stdout.contains(`"amount": 0.005000`)
+  })
+}
+
+test "the headline's percent keeps one place" with scenarios {
+  pack = `"price": 0.99, "paid_coins": 70, "tax_percent": 20, "store_fee_percent": 30`
+  with_tool(() => {
+    expect run_command("", input: history_of(rose_from(pack))).stdout.lines()[0]
+      == "Rose, 1 coin: Mia gets 0.004071 of the 0.014143 paid (28.8%)"
+  })
+}
+
+test "if tax takes the whole price, there's no fee" with scenarios {
+  pack = `"price": 0.01, "paid_coins": 1, "tax_percent": 100, "store_fee_percent": 30`
+  expected = """
+    Rose, 1 coin: Mia gets 0.00 of the 0.01 paid (0.0%)
+
+    Purchase  Kind  Coins  Cash   Tax  Store fee
+    #1 Web    paid      1  0.01  0.01       0.00
+
+    Tax           0.01
+    Store fees    0.00
+    App           0.00
+    Creator: Mia  0.00
+    Cash value    0.01
+
+    """
+  with_tool(() => {
+    expect run_command("", input: history_of(rose_from(pack))) == CommandResult { stdout: expected }
+  })
+}
+
+test "the most that can be paid is printed exactly, and a cent more is refused" with scenarios {
+  events = rose_from(`"price": 9223372036854.77, "paid_coins": 1`)
+  with_tool(() => {
+    expect run_command("", input: history_of(events)).stdout.lines()[0]
+      == "Rose, 1 coin: Mia gets 4,611,686,018,427.385 of the 9,223,372,036,854.770 paid (50.0%)"
+    expect_refused(
+      events + `, {"type": "purchase", "store": "Web", "price": 0.01, "paid_coins": 1}`,
+      `"events[2]": the purchases add up to more coins or money than can be counted`,
+    )
+  })
+}
+
 // A pack with bonus coins, a second pack, and then two gifts. Each order spends them differently.
 fn two_gifts(order: Str) -> Text {
   history_of(
@@ -141,6 +210,7 @@ test "a gift can't spend coins that are bought after it" with scenarios {
 
 table BadPurchase | fields: Str                       | message: Str {
   part_cent       | `"price": 0.999, "paid_coins": 1` | `.price": must have at most 2 digits after the point`
+  over_a_unit     | `"price": 1.001, "paid_coins": 1` | `.price": must have at most 2 digits after the point`
   negative        | `"price": -1, "paid_coins": 1`    | `.price": must be at least 0`
   no_coins        | `"price": 1, "bonus_coins": 5`    | `": a purchase with a price needs paid_coins`
   no_price        | `"paid_coins": 1`                 | `": paid_coins need a price, and free coins are bonus_coins`
