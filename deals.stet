@@ -16,21 +16,23 @@ spec fn Settlement.is_under(self, app_percent: Percent, to: Recipients) -> Bool 
   @app_percent == app_percent and @to == to
 }
 
-pub spec fn proceeds_in(settled: [Settlement]) -> Int { settled.sum(gift => gift.shares.cents()) }
-
-// The cents that have been shared out under one deal.
-pub spec fn proceeds_under(settled: [Settlement], app_percent: Percent, to: Recipients) -> Int {
-  settled.sum(gift => only_if(gift.is_under(app_percent, to), gift.shares.cents()))
+pub spec fn proceeds_in(settled: [Settlement]) -> Int {
+  settled.sum(gift => gift.shares.millionths())
 }
 
-// The cents of those that went to one party.
+// The millionths that have been shared out under one deal.
+pub spec fn proceeds_under(settled: [Settlement], app_percent: Percent, to: Recipients) -> Int {
+  settled.sum(gift => only_if(gift.is_under(app_percent, to), gift.shares.millionths()))
+}
+
+// The millionths of those that went to one party.
 pub spec fn paid_under(
   settled: [Settlement],
   app_percent: Percent,
   to: Recipients,
   party: Party,
 ) -> Int {
-  settled.sum(gift => only_if(gift.is_under(app_percent, to), gift.shares.cents_to(party)))
+  settled.sum(gift => only_if(gift.is_under(app_percent, to), gift.shares.millionths_to(party)))
 }
 
 // Under every deal, the gifts together have paid everyone what one gift of all their proceeds
@@ -66,11 +68,11 @@ pub fn Deals.new() -> Deals {
 pub fn Deals.settle(edit self, proceeds: Money, app_percent: Percent, to: Recipients) -> Shares {
   proved require proceeds_in(@settlements()) + proceeds.units <= Int.max_value()
 
-  claim result.cents() == proceeds.units
+  claim result.millionths() == proceeds.units
   claim result.go_to(to) and result.follow(app_percent, to)
   claim @settlements() == old @settlements() + [Settlement { app_percent, to, shares: result }]
 
-  prove every gift in @settled { gift.shares.cents() >= 0 }
+  prove every gift in @settled { gift.shares.millionths() >= 0 }
   prove proceeds_under(@settled, app_percent, to) <= proceeds_in(@settled)
   edit so_far = @proceeds_so_far.get_or_insert(Deal { app_percent, to }, 0)
   span = Span { start: so_far, end: so_far + proceeds }

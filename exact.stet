@@ -81,6 +81,6 @@ pub spec fn are_nearly_exact(
 ) -> Bool {
   every party: Party {
     exact_share(party, exact_total(:proceeds, draws, purchases), app_percent, to)
-      .is_within(3 * draws.size + parties_paid(to), shares.cents_to(party))
+      .is_within(3 * draws.size + parties_paid(to), shares.millionths_to(party))
   }
 }

@@ -28,7 +28,7 @@ pub type Receipt {
   pub readonly store_fees: Money,
   pub readonly shares: Shares,
 }
-  claim @tax.units + @store_fees.units + @shares.cents() == @cash_value.units
+  claim @tax.units + @store_fees.units + @shares.millionths() == @cash_value.units
   claim @coins == @draws.sum(draw => draw.coins)
   claim @cash_value.units == @draws.sum(draw => draw.cash_value.units)
   claim @tax.units == @draws.sum(draw => draw.tax.units)

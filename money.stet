@@ -43,13 +43,13 @@ pub fn Fraction.ratio(part: Price, total: Price) -> Fraction {
   Fraction { numerator: part.units, denominator: if total == 0 { 1 } else { total.units } }
 }
 
-// The whole number that's nearest to `cents * numerator / denominator`. A half goes up.
-pub spec fn nearest(cents: Int, numerator: Int, denominator: Int) -> Int {
-  claim if cents >= 0 and numerator >= 0 and denominator > 0 {
-    -denominator < 2 * (result * denominator - cents * numerator) <= denominator
+// The whole number that's nearest to `units * numerator / denominator`. A half goes up.
+pub spec fn nearest(units: Int, numerator: Int, denominator: Int) -> Int {
+  claim if units >= 0 and numerator >= 0 and denominator > 0 {
+    -denominator < 2 * (result * denominator - units * numerator) <= denominator
   }
 
-  if denominator <= 0 { 0 } else { (2 * cents * numerator + denominator) / (2 * denominator) }
+  if denominator <= 0 { 0 } else { (2 * units * numerator + denominator) / (2 * denominator) }
 }
 
 // Returns this fraction of an amount, to the nearest millionth.
@@ -71,8 +71,8 @@ fn Fraction.of_units(self, units: Int) -> Int {
 
 // The money that takes a running total from `start` to `end`.
 //
-// A coin is worth about a cent, so rounding each gift by itself could give the same party the odd
-// cent every time. A Span rounds the running total instead, and takes the difference.
+// Rounding each gift by itself could give the same party the odd millionth every time. A Span
+// rounds the running total instead, and takes the difference.
 pub data Span { start: Money, end: Money } where start <= end
 
 pub fn Span.amount(self) -> Money {
@@ -91,7 +91,7 @@ pub fn Span.deduct(edit self, fraction: Fraction) -> Money {
   claim @start.units == (old @start).units - start_cut
   claim @end.units == (old @end).units - end_cut
 
-  // The cut is less than a cent away from its exact value.
+  // The cut is less than a millionth away from its exact value.
   claim (result.units * fraction.denominator - (old self).amount().units * fraction.numerator).abs()
     < fraction.denominator
 

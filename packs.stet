@@ -67,7 +67,7 @@ pub spec fn Draw.is_sound(self) -> Bool {
 }
 
 // Whether these are the purchase's next coins after `spent` of their kind. Each amount is what a
-// running total grew by, so no cent is lost between one draw and the next.
+// running total grew by, so nothing is lost between one draw and the next.
 pub spec fn Draw.comes_from(self, purchase: Purchase, spent: Int) -> Bool {
   end = spent + @coins
   @store == purchase.store
@@ -129,7 +129,7 @@ pub fn Lot.coins_left(self) -> Coins {
 
 pub spec fn Lot.cash_spent(self) -> Int { @purchase.cash_of_first(@spent, @kind) }
 
-// The cents of the price that no spent coin has accounted for yet.
+// The millionths of the price that no spent coin has accounted for yet.
 pub spec fn Lot.cash_left(self) -> Int {
   if @kind == :bonus { 0 } else { @purchase.cash() - @cash_spent() }
 }

@@ -23,27 +23,30 @@ pub data Payout { name: Text, amount: Money }
 
 pub data Shares { app: Money, agency: Payout?, cohosts: List<Payout>, creator: Payout }
 
-pub spec fn Shares.agency_cents(self) -> Int {
+pub spec fn Shares.agency_millionths(self) -> Int {
   if @agency is some(agency) { agency.amount.units } else { 0 }
 }
 
-pub spec fn Shares.cents(self) -> Int {
-  @app.units + @agency_cents() + @cohosts.sum(cohost => cohost.amount.units) + @creator.amount.units
+pub spec fn Shares.millionths(self) -> Int {
+  @app.units
+    + @agency_millionths()
+    + @cohosts.sum(cohost => cohost.amount.units)
+    + @creator.amount.units
 }
 
 // A co-host is named by their place in the list, counting from 0.
 pub type Party = app | agency | cohost(Int) | creator
 
-pub spec fn Shares.cents_to(self, party: Party) -> Int {
+pub spec fn Shares.millionths_to(self, party: Party) -> Int {
   match party {
     :app => @app.units
-    :agency => @agency_cents()
+    :agency => @agency_millionths()
     :cohost(at) => if 0 <= at < @cohosts.size { @cohosts[at].amount.units } else { 0 }
     :creator => @creator.amount.units
   }
 }
 
-// The cents that a party would get from a single gift with these proceeds.
+// The millionths that a party would get from a single gift with these proceeds.
 pub spec fn owed(party: Party, proceeds: Int, app_percent: Percent, to: Recipients) -> Int {
   claim if proceeds == 0 { result == 0 }
 
@@ -63,7 +66,7 @@ spec fn owed_to_cohost(pool: Int, cohosts: [Partner], at: Int) -> Int {
   nearest(left_after(pool, cohosts[..at]), cohosts[at].percent.units, unassigned_by(cohosts[..at]))
 }
 
-// The cents of a pool that these co-hosts leave.
+// The millionths of a pool that these co-hosts leave.
 spec fn left_after(pool: Int, cohosts: [Partner]) -> Int {
   claim if pool == 0 { result == 0 }
 
@@ -77,26 +80,26 @@ spec fn unassigned_by(cohosts: [Partner]) -> Int {
   whole - cohosts.sum(cohost => cohost.percent.units)
 }
 
-// Whether a share is less than `slack` cents away from the exact percent of some cents.
-pub spec fn is_near(share: Int, percent: Percent, cents: Int, slack: Int) -> Bool {
-  (share * whole - cents * percent.units).abs() < slack * whole
+// Whether a share is less than `slack` millionths away from the exact percent of a total.
+pub spec fn is_near(share: Int, percent: Percent, total: Int, slack: Int) -> Bool {
+  (share * whole - total * percent.units).abs() < slack * whole
 }
 
 // Whether everyone gets the percent that was agreed. The creator gets what the co-hosts leave, so
-// each of them can move that by a cent.
+// each of them can move that by a millionth.
 pub spec fn Shares.follow(self, app_percent: Percent, to: Recipients) -> Bool {
-  after_app = @cents() - @app.units
-  pool = after_app - @agency_cents()
-  is_near(@app.units, app_percent, @cents(), 1)
-    and is_near(@agency_cents(), to.agency?.percent else 0, after_app, 1)
+  after_app = @millionths() - @app.units
+  pool = after_app - @agency_millionths()
+  is_near(@app.units, app_percent, @millionths(), 1)
+    and is_near(@agency_millionths(), to.agency?.percent else 0, after_app, 1)
     and pays_cohosts(@cohosts, to.cohosts, pool)
     and pays_equals(@cohosts, to.cohosts, pool)
     and (@creator.amount.units * whole - pool * unassigned_by(to.cohosts)).abs()
       <= to.cohosts.size * whole
 }
 
-// A co-host's own rounding moves their share by under a cent. Each co-host before them moves what's
-// left by under a cent too, and they bear only their own part of that.
+// A co-host's own rounding moves their share by under a millionth. Each co-host before them moves
+// what's left by under a millionth too, and they bear only their own part of that.
 pub spec fn pays_cohosts(payouts: [Payout], cohosts: [Partner], pool: Int) -> Bool {
   payouts.size == cohosts.size and every at, payout in payouts {
     part = cohosts[at].percent.units
@@ -104,7 +107,8 @@ pub spec fn pays_cohosts(payouts: [Payout], cohosts: [Partner], pool: Int) -> Bo
   }
 }
 
-// Whether a share is less than `1 + earlier * part / unassigned` cents from its part of the pool.
+// Whether a share is less than `1 + earlier * part / unassigned` millionths from its part of the
+// pool.
 spec fn is_cohosts_part(share: Int, pool: Int, part: Int, unassigned: Int, earlier: Int) -> Bool {
   opaque
   error = (share * whole - pool * part).abs()
@@ -116,7 +120,7 @@ spec fn have_equal_percents(cohosts: [Partner]) -> Bool {
 }
 
 // Co-hosts on equal percents don't add to one another's error, however many there are. A receipt
-// is the difference of two totals, and each of those is less than a cent off.
+// is the difference of two totals, and each of those is less than a millionth off.
 spec fn pays_equals(payouts: [Payout], cohosts: [Partner], pool: Int) -> Bool {
   if have_equal_percents(cohosts) {
     every payout in payouts { is_near(payout.amount.units, cohosts[0].percent, pool, 2) }
@@ -133,11 +137,11 @@ pub spec fn Shares.go_to(self, to: Recipients) -> Bool {
 
 // Shares out a span of the running total that these recipients have been sent.
 pub fn share(proceeds: Span, app_percent: Percent, to: Recipients) -> Shares {
-  claim result.cents() == proceeds.amount().units
+  claim result.millionths() == proceeds.amount().units
   claim result.go_to(to)
   claim result.follow(app_percent, to)
   claim every party: Party {
-    result.cents_to(party)
+    result.millionths_to(party)
       == owed(party, proceeds.end.units, app_percent, to)
         - owed(party, proceeds.start.units, app_percent, to)
   }
@@ -176,14 +180,14 @@ fn pay_cohosts(edit pool: Span, cohosts: Cohosts) -> List<Payout> {
 
   claim pool.amount().units == left_after(end, cohosts) - left_after(start, cohosts)
 
-  spec cents = pool.amount().units
+  spec total = pool.amount().units
   var payouts = List<Payout>(), unassigned = whole
   for at, cohost in cohosts {
-    // What's left has drifted from its exact value by at most a cent for each co-host so far.
-    invariant (pool.amount().units * whole - cents * unassigned).abs() <= at * whole
+    // What's left has drifted from its exact value by at most a millionth for each co-host so far.
+    invariant (pool.amount().units * whole - total * unassigned).abs() <= at * whole
 
     // The co-hosts so far are paid, and each end of the span is what they'd leave of that total.
-    invariant pays_cohosts(payouts, cohosts[..at], cents)
+    invariant pays_cohosts(payouts, cohosts[..at], total)
     invariant unassigned == unassigned_by(cohosts[..at])
     invariant pool.start.units == left_after(start, cohosts[..at])
     invariant pool.end.units == left_after(end, cohosts[..at])
@@ -195,11 +199,11 @@ fn pay_cohosts(edit pool: Span, cohosts: Cohosts) -> List<Payout> {
     var amount: Money = 0
     if part > 0 {
       amount = pool.deduct(Fraction { numerator: part, denominator: unassigned })
-      proof rounding_adds_under_a_cent(cents, left, amount.units, part, unassigned, at)
+      proof rounding_adds_under_a_millionth(total, left, amount.units, part, unassigned, at)
     }
 
     // This step makes the proof much quicker.
-    prove is_cohosts_part(amount.units, cents, part, unassigned, at)
+    prove is_cohosts_part(amount.units, total, part, unassigned, at)
     unassigned -= part
     payouts.push(Payout { name: cohost.name, amount })
   }

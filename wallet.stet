@@ -80,7 +80,7 @@ pub spec fn coins_left(lots: [Lot], number: Int, kind: CoinKind) -> Int {
   lots.sum(lot => only_if(lot.purchase_number == number and lot.kind == kind, lot.coins_left()))
 }
 
-// The cents of a purchase's price that haven't been accounted for.
+// The millionths of a purchase's price that haven't been accounted for.
 pub spec fn cash_left(lots: [Lot], number: Int) -> Int {
   lots.sum(lot => only_if(lot.purchase_number == number, lot.cash_left()))
 }

@@ -2,7 +2,7 @@
 part of sharing
 
 // `cut` is one co-host's share of `pool`, taken when `left` remained and had drifted by `slack`.
-proof fn rounding_adds_under_a_cent(
+proof fn rounding_adds_under_a_millionth(
   pool: Int,
   left: Int,
   cut: Int,
@@ -22,8 +22,8 @@ proof fn rounding_adds_under_a_cent(
 }
 
 // Of any pool, each of any number of co-hosts on equal percents is owed their percent to within a
-// cent.
-pub proof fn equal_cohosts_are_within_a_cent(pool: Int, cohosts: Cohosts, at: Int) {
+// millionth.
+pub proof fn equal_cohosts_are_within_a_millionth(pool: Int, cohosts: Cohosts, at: Int) {
   require pool >= 0 and 0 <= at < cohosts.size and have_equal_percents(cohosts)
 
   claim is_near(owed_to_cohost(pool, cohosts, at), cohosts[0].percent, pool, 1)
@@ -48,13 +48,13 @@ proof fn equals_are_paid(payouts: [Payout], cohosts: Cohosts, start: Int, end: I
     prove every at, payout in payouts {
       is_near(payout.amount.units, cohosts[0].percent, end - start, 2)
     } by {
-      equal_cohosts_are_within_a_cent(start, cohosts, at)
-      equal_cohosts_are_within_a_cent(end, cohosts, at)
+      equal_cohosts_are_within_a_millionth(start, cohosts, at)
+      equal_cohosts_are_within_a_millionth(end, cohosts, at)
     }
   }
 }
 
-// If the first co-host's exact share is between two neighboring cents, so is each later one's.
+// If the first co-host's exact share is between two neighboring millionths, so is each later one's.
 proof fn next_share_stays_between(pool: Int, cohosts: Cohosts, at: Int, low: Int, high: Int) {
   require 0 <= at < cohosts.size and have_equal_percents(cohosts) and cohosts[0].percent > 0
   require 0 <= low <= high <= low + 1
@@ -78,7 +78,7 @@ proof fn has_room_for(cohosts: Cohosts, at: Int) {
   claim cohosts[at].percent.units <= unassigned_by(cohosts[..at])
 }
 
-// Rounding a share moves the next equal one by at most as much, and away from the nearer cent.
+// Rounding a share moves the next equal one by at most as much, and away from the nearer millionth.
 proof fn rounds_between(left: Int, part: Int, unassigned: Int, low: Int, high: Int) {
   require 0 < part <= unassigned and 0 <= low <= high <= low + 1
   require low * unassigned <= left * part <= high * unassigned
@@ -91,18 +91,18 @@ proof fn rounds_between(left: Int, part: Int, unassigned: Int, low: Int, high: I
   }
 }
 
-// However large the proceeds, rounding moves what the creator is owed by at most half a cent for
-// each other party. Both sides are in cents, times `whole` for each of the three percents.
+// However large the proceeds, rounding moves what the creator is owed by at most half a millionth
+// for each other party. Both sides are in millionths, times `whole` for each of the three percents.
 pub proof fn creator_keeps_their_percent(proceeds: Int, app_percent: Percent, to: Recipients) {
   require proceeds >= 0
 
-  spec cent = whole * whole * whole
+  spec scale = whole * whole * whole
   spec after_app = whole - app_percent.units
   spec after_agency = whole - (to.agency?.percent else 0).units
   spec exact = proceeds * after_app * after_agency * unassigned_by(to.cohosts)
 
-  claim 2 * (owed(:creator, proceeds, app_percent, to) * cent - exact).abs()
-    <= (2 + to.cohosts.size) * cent
+  claim 2 * (owed(:creator, proceeds, app_percent, to) * scale - exact).abs()
+    <= (2 + to.cohosts.size) * scale
 
   left = proceeds - nearest(proceeds, app_percent.units, whole)
   pool = left - nearest(left, whole - after_agency, whole)
@@ -121,7 +121,8 @@ pub proof fn creator_keeps_their_percent(proceeds: Int, app_percent: Percent, to
   )
 }
 
-// `rough` is `halves` half cents from `exact / scale`, and `next` is `more` from a part of `rough`.
+// `rough` is `halves` half millionths from `exact / scale`, and `next` is `more` from a part of
+// `rough`.
 proof fn errors_add(
   rough: Int,
   exact: Int,
@@ -152,7 +153,7 @@ proof fn cohosts_leave_their_percent(pool: Int, cohosts: Cohosts, count: Int) {
     at = count - 1
     cohosts_leave_their_percent(pool, cohosts, at)
     if cohosts[at].percent > 0 {
-      rounding_adds_half_a_cent(
+      rounding_adds_half_a_millionth(
         pool,
         left_after(pool, cohosts[..at]),
         cohosts[at].percent.units,
@@ -163,7 +164,13 @@ proof fn cohosts_leave_their_percent(pool: Int, cohosts: Cohosts, count: Int) {
   }
 }
 
-proof fn rounding_adds_half_a_cent(pool: Int, left: Int, part: Int, unassigned: Int, halves: Int) {
+proof fn rounding_adds_half_a_millionth(
+  pool: Int,
+  left: Int,
+  part: Int,
+  unassigned: Int,
+  halves: Int,
+) {
   require left >= 0 and 0 < part <= unassigned
   require 2 * (left * whole - pool * unassigned).abs() <= halves * whole
 
