@@ -1,9 +1,12 @@
 // What each amount on a receipt would be if nothing were rounded. Only claims use this, to say that
 // rounding can't eat anyone's share.
 
-import ./money { Percent, millionths_per_cent, nearest, whole }
-import ./packs { Draw, Purchase }
-import ./sharing { Party, Recipients, Shares }
+part proofs/exact
+
+import ./ledger { are_traced, is_traced }
+import ./money { Percent, millionths_per_cent, whole }
+import ./packs { Draw, Purchase, is_near_part }
+import ./sharing { Party, Recipients, Shares, cohost_is_within_their_place, unassigned_by }
 
 // An exact number of millionths.
 pub spec data Ratio { numerator: Int, denominator: Int }
@@ -27,29 +30,24 @@ pub spec fn Ratio.is_within(self, slack: Int, amount: Int) -> Bool {
 
 pub type Portion = cash | tax | store_fee | proceeds
 
-// The millionths that a whole pack stands for.
-spec fn portion_of_pack(purchase: Purchase, portion: Portion) -> Int {
-  price = purchase.price.units
-  tax = nearest(price, purchase.tax_percent.units, whole + purchase.tax_percent.units)
-  fee = nearest(price - tax, purchase.store_fee_percent.units, whole)
-  millionths_per_cent * match portion {
-    :cash => price
-    :tax => tax
-    :store_fee => fee
-    :proceeds => price - tax - fee
+// Each paid coin stands for an equal part of its pack's own price, tax and fee.
+spec fn exact_portion(portion: Portion, coins: Int, pack: Purchase) -> Ratio {
+  cents = match portion {
+    :cash => pack.price.units
+    :tax => pack.tax_cents()
+    :store_fee => pack.fee_cents()
+    :proceeds => pack.price.units - pack.tax_cents() - pack.fee_cents()
   }
+
+  Ratio { numerator: cents * millionths_per_cent * coins, denominator: pack.paid_coins }
 }
 
-// Each paid coin stands for an equal part of its pack. This reads no amount from the draws.
+// This goes by which coins were drawn, and reads no amount from the draws.
 pub spec fn exact_total(portion: Portion, draws: [Draw], purchases: [Purchase]) -> Ratio {
   last = draws.last() else return Ratio { numerator: 0, denominator: 1 }
   earlier = exact_total(portion, draws[..draws.size - 1], purchases)
   if last.kind == :bonus or not 1 <= last.purchase_number <= purchases.size { return earlier }
-  pack = purchases[last.purchase_number - 1]
-  earlier.plus(Ratio {
-    numerator: portion_of_pack(pack, portion) * last.coins,
-    denominator: pack.paid_coins,
-  })
+  earlier.plus(exact_portion(portion, last.coins, purchases[last.purchase_number - 1]))
 }
 
 spec fn exact_share(party: Party, proceeds: Ratio, app_percent: Percent, to: Recipients) -> Ratio {
@@ -61,7 +59,7 @@ spec fn exact_share(party: Party, proceeds: Ratio, app_percent: Percent, to: Rec
     :agency => after_app.percent(agency)
     :cohost(at) =>
       pool.percent(if 0 <= at < to.cohosts.size { to.cohosts[at].percent.units } else { 0 })
-    :creator => pool.percent(whole - to.cohosts.sum(cohost => cohost.percent.units))
+    :creator => pool.percent(unassigned_by(to.cohosts))
   }
 }
 

@@ -3,7 +3,7 @@ pub module
 
 import json { Json }
 import ./deals { Deals, Settlement, pay_as_one_gift, proceeds_in }
-import ./exact { are_nearly_exact, exact_total }
+import ./exact { are_nearly_exact, exact_total, shares_are_nearly_exact, totals_are_nearly_exact }
 import ./ledger { are_traced, cash_in }
 import ./money { Money, Percent }
 import ./packs { Coins, Draw, Purchase }
@@ -127,6 +127,14 @@ pub fn Viewer.send(edit self, gift: Gift, terms: Terms) -> Receipt fails NotEnou
   prove cash_in(old @wallet.ledger.draws()) + cash_in(draws) <= Int.max_value()
   (cash_value, tax, store_fees) = add_up(draws)
   shares = @deals.settle(cash_value - tax - store_fees, terms.app_percent, gift.to)
+  proof totals_are_nearly_exact(old @wallet.ledger.draws(), draws, @wallet.ledger.purchases())
+  proof shares_are_nearly_exact(
+    shares,
+    draws,
+    @wallet.ledger.purchases(),
+    terms.app_percent,
+    gift.to,
+  )
   Receipt { gift: gift.name, coins: gift.coins, draws, cash_value, tax, store_fees, shares }
 }
 

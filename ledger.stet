@@ -2,6 +2,7 @@
 // its purchase. It exists only in proofs, so it never grows as the program runs.
 pub module
 
+import ./money { millionths_per_cent }
 import ./packs { CoinKind, Draw, Purchase }
 
 pub type Ledger {
@@ -91,7 +92,7 @@ pub spec fn are_traced(draws: [Draw], purchases: [Purchase]) -> Bool {
 }
 
 // However a pack's coins are split among gifts, their cash, tax and fee add up to what one draw of
-// them all would have. If that's every paid coin, the cash is the full price.
+// them all would have. With every paid coin, that's exactly the pack's price, tax and fee.
 pub proof fn pieces_add_up(draws: [Draw], purchases: [Purchase], number: Int) {
   require are_traced(draws, purchases) and 1 <= number <= purchases.size
 
@@ -101,9 +102,24 @@ pub proof fn pieces_add_up(draws: [Draw], purchases: [Purchase], number: Int) {
   claim cash_drawn(draws, number) == purchase.cash_of_first(coins, :paid)
   claim tax_drawn(draws, number) == purchase.tax_of_first(coins, :paid)
   claim fee_drawn(draws, number) == purchase.fee_of_first(coins, :paid)
-  claim if coins == purchase.paid_coins { cash_drawn(draws, number) == purchase.cash() }
+  claim if coins == purchase.paid_coins {
+    cash_drawn(draws, number) == purchase.price.units * millionths_per_cent
+      and tax_drawn(draws, number) == purchase.tax_cents() * millionths_per_cent
+      and fee_drawn(draws, number) == purchase.fee_cents() * millionths_per_cent
+  }
 
+  all_coins_make_the_pack(purchase)
   if not draws.is_empty() { pieces_add_up(draws[..draws.size - 1], purchases, number) }
+}
+
+proof fn all_coins_make_the_pack(pack: Purchase) {
+  claim pack.cash_of_first(pack.paid_coins, :paid) == pack.price.units * millionths_per_cent
+  claim pack.tax_of_first(pack.paid_coins, :paid) == pack.tax_cents() * millionths_per_cent
+  claim pack.fee_of_first(pack.paid_coins, :paid) == pack.fee_cents() * millionths_per_cent
+
+  prove 0 <= pack.tax_cents() <= pack.price.units
+  prove pack.cash_of_first(pack.paid_coins, :paid) == pack.cash()
+  prove pack.tax_of_first(pack.paid_coins, :paid) == pack.tax_cents() * millionths_per_cent
 }
 
 // A new purchase doesn't change where the earlier coins came from, and none of its own are spent.

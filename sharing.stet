@@ -76,7 +76,7 @@ spec fn left_after(pool: Int, cohosts: [Partner]) -> Int {
   left - nearest(left, last.percent.units, unassigned_by(earlier))
 }
 
-spec fn unassigned_by(cohosts: [Partner]) -> Int {
+pub spec fn unassigned_by(cohosts: [Partner]) -> Int {
   whole - cohosts.sum(cohost => cohost.percent.units)
 }
 

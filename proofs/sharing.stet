@@ -21,6 +21,19 @@ proof fn rounding_adds_under_a_millionth(
   prove ((unassigned - part) * drift).abs() <= unassigned * slack * whole
 }
 
+// A co-host is off by at most a millionth, plus one for each co-host before them.
+pub proof fn cohost_is_within_their_place(payouts: [Payout], cohosts: Cohosts, pool: Int, at: Int) {
+  require pays_cohosts(payouts, cohosts, pool) and 0 <= at < cohosts.size
+
+  spec part = cohosts[at].percent.units
+
+  claim (payouts[at].amount.units * whole - pool * part).abs() <= (at + 1) * whole
+
+  has_room_for(cohosts, at)
+  prove is_cohosts_part(payouts[at].amount.units, pool, part, unassigned_by(cohosts[..at]), at)
+  prove at * part <= at * unassigned_by(cohosts[..at])
+}
+
 // Of any pool, each of any number of co-hosts on equal percents is owed their percent to within a
 // millionth.
 pub proof fn equal_cohosts_are_within_a_millionth(pool: Int, cohosts: Cohosts, at: Int) {
