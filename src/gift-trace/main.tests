@@ -242,6 +242,21 @@ test "a gift that makes no sense is refused" with scenarios {
   })
 }
 
+fn reward_from(store: Str) -> Text {
+  `{"type": "purchase", "store": "` + store + `", "bonus_coins": 4000}`
+}
+
+test "a very long store's name is refused, and isn't printed for each gift" with scenarios {
+  rose = `, {"type": "gift", "name": "Rose", "coins": 1, "to": {"creator": "Mia"}}`
+  input = history_of(reward_from("x".repeat(120_000)) + rose.repeat(3))
+  with_tool(() => {
+    result = run_command("", input: input)
+    expect (result.exit_code, result.stdout.size) == (1, 0)
+    expect result.stderr
+      == `gift-trace: "events[0].store": must have from 1 to 200 characters` + "\n"
+  })
+}
+
 test "purchases that can't be added up are refused" with scenarios {
   huge = `{"type": "purchase", "store": "Reward", "bonus_coins": 9223372036854775807}`
   with_tool(
