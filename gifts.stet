@@ -6,6 +6,7 @@ import ./deals { Deals, Settlement, pay_as_one_gift, proceeds_in }
 import ./exact { are_nearly_exact, exact_total, shares_are_nearly_exact, totals_are_nearly_exact }
 import ./ledger { are_traced, cash_in }
 import ./money { Money, Percent }
+import ./names { Name }
 import ./packs { Coins, Draw, Purchase }
 import ./sharing { Recipients, Shares }
 import ./wallet {
@@ -20,7 +21,7 @@ pub type GiftCoins = Int where it >= 1
 pub data Gift { name: Text, coins: GiftCoins, to: Recipients }
 
 pub type Receipt {
-  pub readonly gift: Text,
+  pub readonly gift: Name,
   pub readonly coins: GiftCoins,
   pub readonly draws: List<Draw>,  // In the order that they were spent.
   pub readonly cash_value: Money,

@@ -4,6 +4,7 @@ pub module
 import ./money {
   Fraction, Money, Percent, Price, Span, as_money, millionths_per_cent, most_paid, nearest, whole,
 }
+import ./names { Name }
 
 pub type Coins = Int where it >= 0
 pub type CoinKind = paid | bonus
@@ -53,7 +54,7 @@ pub spec fn Purchase.fee_of_first(self, coins: Int, kind: CoinKind) -> Int {
 // Coins that were spent together from one lot, and the cash behind them.
 pub data Draw {
   purchase_number: Int,  // The viewer's first purchase is 1.
-  store: Text,
+  store: Name,
   kind: CoinKind,
   coins: Coins,
   cash_value: Money,

@@ -4,6 +4,7 @@ pub module
 part proofs/sharing
 
 import ./money { Fraction, Money, Percent, Span, nearest, whole }
+import ./names { Name }
 
 pub data Partner { name: Text, percent: Percent }
 
@@ -19,7 +20,7 @@ pub data Recipients {
   cohosts: Cohosts = no_cohosts,  // Each one's percent is of what the agency leaves.
 }
 
-pub data Payout { name: Text, amount: Money }
+pub data Payout { name: Name, amount: Money }
 
 pub data Shares { app: Money, agency: Payout?, cohosts: List<Payout>, creator: Payout }
 
