@@ -18,7 +18,7 @@ import ./wallet {
 pub data Terms { spending_order: SpendingOrder, app_percent: Percent }
 
 pub type GiftCoins = Int where it >= 1
-pub data Gift { name: Text, coins: GiftCoins, to: Recipients }
+pub data Gift { name: Name, coins: GiftCoins, to: Recipients }
 
 pub type Receipt {
   pub readonly gift: Name,

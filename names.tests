@@ -1,5 +1,10 @@
 import json
+import sim
+import tasks
+import ./gifts { Gift }
 import ./history { History }
+import ./packs { Purchase }
+import ./sharing { Partner, Recipients }
 
 // Every name in a history. The sample below has each of these in capitals.
 table Field | path: Str {
@@ -44,4 +49,19 @@ test "the limit counts code points, and not bytes or what a reader sees" {
   // The last is an accent that combines with the letter before it.
   letter: Char = each('x', '\u{e9}', '\u{1f339}', '\u{301}')
   expect_limit(each(Field.all), letter, each(0, 1, 200, 201))
+}
+
+fn is_refused<T: Copy + Owned>(build: concurrent fn() -> T) -> Bool {
+  _ = tasks.isolated(() => build()) catch _ { return true }
+  false
+}
+
+test "a library caller can't use a name that's empty or too long" {
+  (count, refused) = each((0, true), (1, false), (200, false), (201, true))
+  if refused { sim.allow_panics(4) }
+  name = "x".repeat(count)
+  expect is_refused(() => Purchase { store: name, bonus_coins: 1 }) == refused
+  expect is_refused(() => Gift { name, coins: 1, to: Recipients { creator: "Mia" } }) == refused
+  expect is_refused(() => Recipients { creator: name }) == refused
+  expect is_refused(() => Partner { name, percent: 10 }) == refused
 }

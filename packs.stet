@@ -11,7 +11,7 @@ pub type CoinKind = paid | bonus
 
 // A pack of coins. A reward is a pack with no price, whose coins are all bonus coins.
 pub data Purchase {
-  store: Text,
+  store: Name,
   price: Price = 0,  // All that the viewer paid, including tax.
   paid_coins: Coins = 0,
   bonus_coins: Coins = 0,

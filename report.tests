@@ -1,4 +1,5 @@
 import ./gifts { Gift, Terms, Viewer }
+import ./names { Name }
 import ./packs { Purchase }
 import ./sharing { Partner, Recipients }
 
@@ -132,10 +133,10 @@ test "one long name doesn't pad the other rows" {
     """
 }
 
-type Repeats = Int where 0 <= it <= 2000
-data AnyName { piece: Text, repeats: Repeats }
+type Repeats = Int where 1 <= it <= 200
+data AnyName { piece: Name, repeats: Repeats }
 
-fn AnyName.spelled(self) -> Text { @piece.repeat(@repeats) }
+fn AnyName.spelled(self) -> Name { @piece.repeat(min(@repeats, 200 / @piece.char_count())) }
 
 test "whatever the names, a receipt has every row, and grows no faster than they do" (
   gift: AnyName,

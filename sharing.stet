@@ -6,7 +6,7 @@ part proofs/sharing
 import ./money { Fraction, Money, Percent, Span, nearest, whole }
 import ./names { Name }
 
-pub data Partner { name: Text, percent: Percent }
+pub data Partner { name: Name, percent: Percent }
 
 pub type Cohosts = List<Partner>
   where it.sum(cohost => cohost.percent.units) <= whole,
@@ -15,7 +15,7 @@ pub type Cohosts = List<Partner>
 const no_cohosts: Cohosts = []
 
 pub data Recipients {
-  creator: Text,
+  creator: Name,
   agency: Partner? = none,        // Its percent is of what the app leaves.
   cohosts: Cohosts = no_cohosts,  // Each one's percent is of what the agency leaves.
 }

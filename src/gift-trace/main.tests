@@ -231,6 +231,10 @@ test "a purchase that makes no sense is refused" with scenarios {
 test "a gift that makes no sense is refused" with scenarios {
   with_tool(() => {
     expect_refused(
+      `{"type": "gift", "name": "Rose", "coins": 1, "to": {"creator": ""}}`,
+      `"events[0].to.creator": must have from 1 to 200 characters`,
+    )
+    expect_refused(
       `{"type": "gift", "name": "Rose", "coins": 0, "to": {"creator": "Mia"}}`,
       `"events[0].coins": must be at least 1`,
     )
@@ -254,6 +258,16 @@ test "a very long store's name is refused, and isn't printed for each gift" with
     expect (result.exit_code, result.stdout.size) == (1, 0)
     expect result.stderr
       == `gift-trace: "events[0].store": must have from 1 to 200 characters` + "\n"
+  })
+}
+
+test "a store's name can have 200 letters of two bytes each, but not 201" with scenarios {
+  with_tool(() => {
+    expect run_command("", input: history_of(reward_from("\u{e9}".repeat(200)))) == CommandResult {}
+    expect_refused(
+      reward_from("\u{e9}".repeat(201)),
+      `"events[0].store": must have from 1 to 200 characters`,
+    )
   })
 }
 
