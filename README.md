@@ -30,8 +30,12 @@ With no file it reads standard input, and `--json` prints the receipts as JSON. 
 the history is refused, 2 for a wrong option or a file that it can't read, and 3 if the receipts
 can't all be written.
 
+All the amounts on a printed receipt have the same number of places: the fewest, from two to six,
+that show every one of them exactly. In JSON, each has six.
+
 A history, such as [examples/galaxy.json](examples/galaxy.json), has the app's `terms` and a list of
-`events`, oldest first. Each event's `type` is `purchase` or `gift`.
+`events`, oldest first. Each event's `type` is `purchase` or `gift`. A name has from 1 to 200
+characters.
 
 | In | Field | Meaning |
 |-|-|-|
@@ -67,43 +71,63 @@ test "Mia gets 0.35 of a gift of 100 coins" {
 }
 ```
 
+A price is a `Price`, with two places, and an amount on a receipt is `Money`, with six. Both are in
+[money.stet](money.stet).
+
 ## Rounding
 
-A coin is worth about a cent, so rounding each gift by itself would lose real money. The library
-rounds running totals instead, to the nearest cent with a half going up, and a receipt shows what
-each total grew by. Cash, tax and the store's fee have a total for each pack. The other shares have
-one for each set of recipients and percents. So two equal gifts may have slightly different
-receipts: three coins that cost 1.00 are worth 0.33, 0.34 and 0.33.
+A coin is worth about a cent, so receipts are kept in millionths. The library rounds running totals,
+to the nearest millionth with a half going up, and a receipt shows what each total grew by. So two
+equal gifts may have slightly different receipts: three coins that cost 1.00 are worth 0.333333,
+0.333334 and 0.333333.
+
+A pack's tax and fee were charged in whole cents, so they're first rounded to the nearest cent, and
+its paid coins share those amounts. Each pack has three totals:
+- Its cash so far is its price, in the ratio of the paid coins spent to all its paid coins.
+- Of that cash, the tax is in the ratio of the pack's tax to its price.
+- Of what that leaves, the fee is in the ratio of the pack's fee to its price without tax. If tax
+  takes the whole price, there's no fee.
+
+The other shares come from the viewer's total for each deal, which is a set of recipients and
+percents.
 
 ## What's proved
 
 The claims are on `Viewer.buy`, `Viewer.send`, `History.receipts` and the types that they use. They
 speak of all that a viewer has bought and sent, through records that exist only in proofs.
 
+**Rounding can't eat a share**
+- Take a gift's exact value to be its paid coins' equal parts of their packs' own price, tax and
+  fee, shared by the exact percents. Each share on its receipt is at most three millionths from that
+  for each draw, plus one for each party: the app, any agency, each co-host and the creator.
+- The receipt's cash value is off by at most one millionth for each draw, its tax by two and its
+  store fees by three.
+- That holds for every receipt, whatever was sent before it, and so for any number of viewers.
+
 **Coins**
 - A gift takes exactly its coins, in the stated order. Every coin that was bought is either still
   held or was spent once. A gift is refused just when there are too few, and then nothing changes.
 - Each draw on a receipt has the store of the purchase that it names, and its coins' part of that
-  purchase's price, tax and fee, rounded as above. The cash is less than a cent from its exact
-  value, the tax from the exact tax that's included in that cash, and the fee from its percent of
-  what the tax leaves.
+  purchase's price, tax and fee, rounded as above. The cash is less than a millionth from its exact
+  value, the tax from the pack's ratio of that cash, and the fee from its ratio of what the tax
+  leaves.
 - Bonus coins have no cash value.
 - However a pack's coins are split among gifts, their cash, tax and fee add up to those of one gift.
-  Once its paid coins are all spent, the cash has added up to its full price.
+  Once its paid coins are all spent, they have added up to exactly its price, tax and fee.
 
 **Shares**
 - Tax, store fees and the shares add up to the gift's cash value exactly. None can be negative.
 - The gifts under one deal have together paid everyone exactly what one gift with the same proceeds
   would. Proceeds are what's left after tax and the store's fee. Of them, the creator has their
-  exact percent to within a cent, plus half a cent for each co-host.
-- On each receipt, the app and the agency are less than a cent from their percents. The creator is
-  within a cent for each co-host of what the co-hosts' percents leave.
-- Co-hosts who are all on the same percent are less than a cent off in a deal's total, and so on its
-  first gift, and less than two cents off on any receipt, however many there are.
-- On any percents, a co-host is off by less than a cent, plus a part of a cent for each co-host
+  exact percent to within a millionth, plus half a millionth for each co-host.
+- On each receipt, the app and the agency are less than a millionth from their percents. The creator
+  is within a millionth for each co-host of what the co-hosts' percents leave.
+- Co-hosts who are all on the same percent are less than a millionth off in a deal's total, and so
+  on its first gift, and less than two millionths off on any receipt, however many there are.
+- On any percents, a co-host is off by less than a millionth, plus a part of one for each co-host
   before them. That part is their percent divided by what the earlier percents leave. So the 50th of
-  a thousand on 0.1% has 1.05 cents of leeway, but one who takes all that 49 others leave has 50.
-  [NOTES.md](NOTES.md) shows that much of that can really happen.
+  a thousand on 0.1% has 1.05 millionths of leeway, but one who takes all that 49 others leave has
+  50. [sharing.tests](sharing.tests) shows that much of that can really happen.
 
 **Histories**
 - A history gets one receipt for each gift, in order. Each follows the history's terms and the rules
@@ -117,17 +141,17 @@ speak of all that a viewer has bought and sent, through records that exist only 
 
 ## Where the proofs stop
 
-- A deal's proceeds depend on which of a pack's coins its gifts happened to spend. If gifts to two
-  creators take turns, one of them can get the pack's odd cent, or bear its fee, every time. That's
-  the first open question in [NOTES.md](NOTES.md).
-- They're about one viewer. Over many viewers, the app can get every odd cent, which is the second.
+- The bound on a share is for each receipt, so over many receipts the millionths can add up. That
+  only matters if a coin is worth just a few of them. With 10,000 coins for 0.01, an app on 50% gets
+  all of each viewer's first coin.
 - They start from a history that has been read, and end at the receipts, before those are printed.
 - They cover calls that return. Running out of memory isn't ruled out, nor is a panic inside the
   standard library, or the two in report.stet, for a percent or a table that can't be worked out.
 
 ## What's only tested
 
-- Reading a history, printing receipts as text or JSON, the messages and the exit codes.
+- Reading a history, printing receipts as text or JSON, the messages and the exit codes. Generated
+  receipts are read back, to check that each amount is printed exactly, in the fewest places.
 - That a receipt has a single draw for the coins of one kind from one purchase. Generated histories
   are compared with a model that follows each coin by itself, which also checks the amounts again.
 - That another project can add the library and use each of its public modules.
@@ -136,5 +160,5 @@ speak of all that a viewer has bought and sent, through records that exist only 
 
 ## What's checked at run time
 
-Ranges, such as a percent's, are checked as a history is read. A library caller who builds a value
-that's out of range gets a compile error or a panic.
+Ranges, such as a percent's or the length of a name, are checked as a history is read. A library
+caller who builds a value that's out of range gets a compile error or a panic.
