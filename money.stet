@@ -23,6 +23,9 @@ claim whole == Percent(100).units
 claim Price.units(100) == 1
 claim Money.units(100 * millionths_per_cent) == 1 and Money.units(1_000_000) == 1
 
+// Nor would one notice if the limit were too low.
+claim (most_paid.units + 1) * millionths_per_cent > Int.max_value()
+
 pub fn as_money(price: Price) -> Money {
   require price <= most_paid
 
@@ -53,20 +56,21 @@ pub spec fn nearest(units: Int, numerator: Int, denominator: Int) -> Int {
 }
 
 // Returns this fraction of an amount, to the nearest millionth.
-pub fn Fraction.of(self, amount: Money) -> Money { Money.units(@of_units(amount.units)) }
-
-// Returns this fraction of a price, to the nearest cent.
-pub fn Fraction.of_price(self, price: Price) -> Price { Price.units(@of_units(price.units)) }
-
-fn Fraction.of_units(self, units: Int) -> Int {
-  require units >= 0
-
-  claim result == nearest(units, @numerator, @denominator)
-  claim 0 <= result <= units
-  claim if @numerator == @denominator { result == units }
+pub fn Fraction.of(self, amount: Money) -> Money {
+  claim result.units == nearest(amount.units, @numerator, @denominator)
+  claim result <= amount
+  claim if @numerator == @denominator { result == amount }
   claim if @numerator == 0 { result == 0 }
 
-  units.mul_div(@numerator, @denominator, :half_up) else never
+  Money.units(amount.units.mul_div(@numerator, @denominator, :half_up) else never)
+}
+
+// Returns this fraction of a price, to the nearest cent.
+pub fn Fraction.of_price(self, price: Price) -> Price {
+  claim result.units == nearest(price.units, @numerator, @denominator)
+  claim result <= price
+
+  Price.units(price.units.mul_div(@numerator, @denominator, :half_up) else never)
 }
 
 // The money that takes a running total from `start` to `end`.

@@ -53,7 +53,8 @@ fn headline(receipt: Receipt, places: Places) -> Text {
   outcome = if receipt.cash_value == 0 {
     "no cash value, so {creator.name} gets nothing"
   } else {
-    "{creator.name} gets {amount(creator.amount, places)} of the {amount(receipt.cash_value, places)} paid"
+    "{creator.name} gets {amount(creator.amount, places)}"
+      + " of the {amount(receipt.cash_value, places)} paid"
       + " ({percent_of(creator.amount, receipt.cash_value)}%)"
   }
 
