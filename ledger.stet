@@ -116,10 +116,6 @@ proof fn all_coins_make_the_pack(pack: Purchase) {
   claim pack.cash_of_first(pack.paid_coins, :paid) == pack.price.units * millionths_per_cent
   claim pack.tax_of_first(pack.paid_coins, :paid) == pack.tax_cents() * millionths_per_cent
   claim pack.fee_of_first(pack.paid_coins, :paid) == pack.fee_cents() * millionths_per_cent
-
-  prove 0 <= pack.tax_cents() <= pack.price.units
-  prove pack.cash_of_first(pack.paid_coins, :paid) == pack.cash()
-  prove pack.tax_of_first(pack.paid_coins, :paid) == pack.tax_cents() * millionths_per_cent
 }
 
 // A new purchase doesn't change where the earlier coins came from, and none of its own are spent.

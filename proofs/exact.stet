@@ -51,7 +51,6 @@ proof fn total_is_nearly_exact(
 
   if draws.last() is some(last) {
     before = draws[..draws.size - 1]
-    prove (earlier + draws)[..earlier.size + draws.size - 1] == earlier + before
     prove is_traced(last, earlier + before, purchases)
     total_is_nearly_exact(portion, earlier, before, purchases)
     pack = purchases[last.purchase_number - 1]
@@ -64,14 +63,6 @@ proof fn total_is_nearly_exact(
         exact_portion(portion, last.coins, pack),
         roundings(portion),
         portion_of_draw(last, portion),
-      )
-    } else {
-      prove portion_of_draw(last, portion) == 0
-      looser(
-        exact_total(portion, before, purchases),
-        before.sum(draw => portion_of_draw(draw, portion)),
-        roundings(portion) * before.size,
-        roundings(portion) * draws.size,
       )
     }
   }
@@ -86,8 +77,6 @@ proof fn draw_is_nearly_exact(portion: Portion, draw: Draw, pack: Purchase) {
   (cash, tax, fee) = (draw.cash_value.units, draw.tax.units, draw.store_fee.units)
   (price, pack_tax, pack_fee) = (pack.price.units, pack.tax_cents(), pack.fee_cents())
   coins = draw.coins * millionths_per_cent
-  prove 0 <= pack_tax <= price
-  prove 0 <= pack_fee <= price - pack_tax
   errors_of_split(cash, 1, price, tax, pack_tax, coins, pack.paid_coins)
   errors_of_split(cash - tax, 2, price - pack_tax, fee, pack_fee, coins, pack.paid_coins)
 }
@@ -115,9 +104,6 @@ proof fn errors_of_split(
     prove (drift * part).abs() <= slack * out_of * total
     prove (drift * (total - part)).abs() <= slack * out_of * total
     prove ((cut * total - rough * part) * out_of).abs() <= total * out_of
-    prove ((cut * out_of - part * count) * total).abs() <= (slack + 1) * out_of * total
-    prove (((rough - cut) * out_of - (total - part) * count) * total).abs()
-      <= (slack + 1) * out_of * total
   }
 }
 
@@ -125,11 +111,6 @@ proof fn errors_of_sum(a: Ratio, a_slack: Int, near_a: Int, b: Ratio, b_slack: I
   require a.is_within(a_slack, near_a) and b.is_within(b_slack, near_b)
 
   claim a.plus(b).is_within(a_slack + b_slack, near_a + near_b)
-
-  prove ((near_a * a.denominator - a.numerator) * b.denominator).abs()
-    <= a_slack * a.denominator * b.denominator
-  prove ((near_b * b.denominator - b.numerator) * a.denominator).abs()
-    <= b_slack * a.denominator * b.denominator
 }
 
 // `rough` is within `slack` of an exact amount, and `share` is within `more` of a percent of
@@ -142,14 +123,6 @@ proof fn errors_of_percent(exact: Ratio, slack: Int, rough: Int, part: Int, more
 
   prove ((rough * exact.denominator - exact.numerator) * part).abs()
     <= slack * exact.denominator * whole
-  prove ((share * whole - rough * part) * exact.denominator).abs()
-    <= more * exact.denominator * whole
-}
-
-proof fn looser(exact: Ratio, amount: Int, slack: Int, more_slack: Int) {
-  require exact.is_within(slack, amount) and slack <= more_slack
-
-  claim exact.is_within(more_slack, amount)
 }
 
 pub proof fn shares_are_nearly_exact(

@@ -16,9 +16,6 @@ proof fn rounding_adds_under_a_millionth(
 
   claim (cut * whole - pool * part).abs() * unassigned < (unassigned + slack * part) * whole
   claim ((left - cut) * whole - pool * (unassigned - part)).abs() < (slack + 1) * whole
-
-  drift = left * whole - pool * unassigned
-  prove ((unassigned - part) * drift).abs() <= unassigned * slack * whole
 }
 
 // A co-host is off by at most a millionth, plus one for each co-host before them.
@@ -30,8 +27,6 @@ pub proof fn cohost_is_within_their_place(payouts: [Payout], cohosts: Cohosts, p
   claim (payouts[at].amount.units * whole - pool * part).abs() <= (at + 1) * whole
 
   has_room_for(cohosts, at)
-  prove is_cohosts_part(payouts[at].amount.units, pool, part, unassigned_by(cohosts[..at]), at)
-  prove at * part <= at * unassigned_by(cohosts[..at])
 }
 
 // Of any pool, each of any number of co-hosts on equal percents is owed their percent to within a
