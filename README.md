@@ -142,9 +142,9 @@ speak of all that a viewer has bought and sent, through records that exist only 
 ## Where the proofs stop
 
 - The bound on a share is for each receipt, so over many receipts the millionths can add up. That
-  only matters if a coin is worth just a few of them. With 10,000 coins for 0.01, an app on 50% gets
-  all of each viewer's first coin.
-- They start from a history that has been read, and end at the receipts, before those are printed.
+  only matters if each share is worth just a few of them. With 10,000 coins for 0.01, an app on 50%
+  gets all of each viewer's first coin.
+- The proofs start from a history that has been read, and end at the receipts, before those are printed.
 - They cover calls that return. Running out of memory isn't ruled out, nor is a panic inside the
   standard library, or the two in report.stet, for a percent or a table that can't be worked out.
 
