@@ -12,6 +12,12 @@
    is off its exact value by at most three millionths for each draw, plus one for each party paid.
 7. My many small gifts under one deal pay everyone what one large gift would, if it left the same
    money after tax and the store's fee.
+8. A statement's Amounts add up to Spent's cash exactly. Each is less than a cent from its Exact,
+   which misses no receipt in the period and counts none twice.
+9. Opening plus Bought minus Spent is Closing, for both kinds of coin and for cash, and none is
+   negative.
+10. One period's Closing is the Opening of the period that starts next day, so no cent is lost
+    however I divide my history.
 
 ## Other rules
 - A free coin earns nobody anything.
@@ -26,13 +32,37 @@
   100 between them.
 - A price or a percent may also be written as a JSON string, such as "4.99".
 - A price needs paid coins, and paid coins need a price. A gift costs at least one coin.
-- A history with an unknown field, or an event that's refused, prints no receipts at all. The
-  message names the event by its index, counting from 0.
+- A history with an unknown field, or an event that's refused, prints no receipts at all, and no
+  statement for any period. The message names the event by its index, counting from 0.
 - A purchase is refused if the coins held would pass 2^63 - 1, or all that the viewer has paid would
   pass 9,223,372,036,854.77.
 - A running total belongs to one viewer and one exact deal: the same app percent, and the same
   names and percents in the same order. No total is shared between viewers.
 - A paid coin that's worth less than a millionth may have a cash value of 0. A later coin of its
   pack makes that up.
-- On a printed receipt, a row whose label is over 80 columns wide isn't lined up with the others.
+- On a printed receipt or statement, a row whose label is over 80 columns wide isn't lined up with
+  the others.
 - Coins don't expire, and there are no refunds.
+- An event may have a date, which is a real day in the years 0001 to 9999. If the first event has
+  one, all must, and otherwise none may. No date is earlier than the one before it.
+- A date of `null` counts as left out, as an agency of `null` does.
+- Only a history's dates are checked. `Viewer.buy` and `Viewer.send` take no notice of a date.
+- A period includes its first and last days, and either may be left out. Its first day can't be
+  after its last.
+- A period with a first or last day is refused for undated events. A history with no events has a
+  statement for any period.
+- A statement is refused if a count on it would pass 2^63 - 1: Bought's or Spent's coins of one
+  kind, or one creator's coins. Totals that it doesn't show may be any size.
+- Opening's and Closing's cash is all that I'd paid by then, less my gifts' cash value, to the
+  nearest cent with a half going up. Spent's cash is Opening plus Bought minus Closing.
+- A line's Amount is its Exact rounded down. The cents still needed to reach Spent then go, one each,
+  to the lines that lost most, and on a tie to the earlier line.
+- A statement has a line for each creator, co-host, agency and store on the period's receipts, even
+  if it got nothing, and always one each for App and Tax. A store's line is its fees.
+- The same name in the same role is one line, across deals and packs. Names match only if they're
+  identical, and one name in two roles has two lines.
+- The lines' order is creators, co-hosts, agencies, App, stores, Tax. Within a role, the largest
+  Exact comes first, and ties go by the names' code points.
+- The table of creators is in the order of their lines, and has only what each got as creator. A
+  percent is rounded as on a receipt, or is `-` with no cash value. With no gifts, the text leaves
+  the table out.
