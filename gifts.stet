@@ -2,6 +2,7 @@
 pub module
 
 import json { Json }
+import ./dates { Day }
 import ./deals { Deals, Settlement, pay_as_one_gift, proceeds_in }
 import ./exact { are_nearly_exact, exact_total, shares_are_nearly_exact, totals_are_nearly_exact }
 import ./ledger { are_traced, cash_in }
@@ -18,7 +19,7 @@ import ./wallet {
 pub data Terms { spending_order: SpendingOrder, app_percent: Percent }
 
 pub type GiftCoins = Int where it >= 1
-pub data Gift { name: Name, coins: GiftCoins, to: Recipients }
+pub data Gift { name: Name, coins: GiftCoins, to: Recipients, date: Day? = none }
 
 pub type Receipt {
   pub readonly gift: Name,

@@ -2,6 +2,7 @@
 pub module
 
 import json { Json }
+import ./dates { Day }
 import ./deals { Settlement, pay_as_one_gift }
 import ./gifts { Gift, Receipt, Terms, Viewer }
 import ./money { most_paid }
@@ -12,6 +13,13 @@ pub data History { terms: Terms, events: List<Event> }  // The oldest event is f
 
 pub Event is Json { tag = :member("type") }
 pub History is Json
+
+pub fn Event.date(self) -> Day? {
+  match self {
+    :purchase(purchase) => purchase.date
+    :gift(gift) => gift.date
+  }
+}
 
 pub data Refused { event_index: Int, reason: Text }
 
@@ -48,13 +56,21 @@ spec fn are_receipts_for(receipts: [Receipt], events: [Event], terms: Terms) -> 
     and are_receipts_for(earlier, before, terms)
 }
 
-// Whether a viewer can afford a gift after these events, or a purchase's totals can be counted.
+// Whether an event has a date just if the first one does, and isn't earlier than the one before it.
+spec fn is_dated_in_turn(event: Event, before: [Event]) -> Bool {
+  first = before.first() else return true
+  date = event.date() else return first.date() is none
+  first.date() is not none and before[before.size - 1].date() is some(last) and last <= date
+}
+
+// Whether an event's date is in turn, and a viewer can afford a gift after these events, or a
+// purchase's totals can be counted.
 spec fn can_follow(event: Event, before: [Event]) -> Bool {
   purchases = purchases_in(before)
   held = purchases.sum(purchase => purchase.paid_coins + purchase.bonus_coins)
     - gifts_in(before).sum(gift => gift.coins)
   paid = purchases.sum(purchase => purchase.price.units)
-  match event {
+  is_dated_in_turn(event, before) and match event {
     :gift(gift) => gift.coins <= held
     :purchase(purchase) => held + purchase.paid_coins + purchase.bonus_coins <= Int.max_value()
       and paid + purchase.price.units <= most_paid.units
@@ -91,6 +107,11 @@ pub fn History.receipts(self) -> List<Receipt> fails Refused {
     invariant viewer.deals.settlements()
       == settlements_of(receipts, gifts_in(@events[..event_index]), @terms)
 
+    if event_index > 0
+        and date_problem(event.date(), @events[event_index - 1].date()) is some(reason) {
+      fail Refused { event_index, reason }
+    }
+
     match event {
       :purchase(purchase) => viewer.buy(purchase)
       :gift(gift) => receipts.push(viewer.send(gift, @terms))
@@ -100,4 +121,16 @@ pub fn History.receipts(self) -> List<Receipt> fails Refused {
   }
 
   receipts
+}
+
+// Says why an event can't have this date after the event before it, if it can't.
+fn date_problem(date: Day?, previous: Day?) -> Text? {
+  match (date, previous) {
+    (none, none) => none
+    (none, some(_)) => "it needs a date, since the first event has one"
+    (some(_), none) => "it can't have a date, since the first event has none"
+    (some(day), some(last)) if day < last =>
+      "its date, {day}, is earlier than the one before it, {last}"
+    (some(_), some(_)) => none
+  }
 }

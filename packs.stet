@@ -1,6 +1,7 @@
 // A purchase of coins, and the cash that each of its coins stands for.
 pub module
 
+import ./dates { Day }
 import ./money {
   Fraction, Money, Percent, Price, Span, as_money, millionths_per_cent, most_paid, nearest, whole,
 }
@@ -17,6 +18,7 @@ pub data Purchase {
   bonus_coins: Coins = 0,
   tax_percent: Percent = 0,        // Of the price without tax.
   store_fee_percent: Percent = 0,  // Of the price without tax.
+  date: Day? = none,
 }
   where price == 0 or paid_coins > 0, "a purchase with a price needs paid_coins",
     price > 0 or paid_coins == 0, "paid_coins need a price, and free coins are bonus_coins"

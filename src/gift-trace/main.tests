@@ -302,3 +302,46 @@ test "a wrong option exits with 2" with scenarios {
       == CommandResult { exit_code: 2, stderr: "gift-trace: unknown option --xml (see --help)\n" }
   })
 }
+
+test "dates change no receipt" with scenarios {
+  dated = galaxy.replace(`{"type"`, `{"date": "2024-02-29", "type"`)
+  options = each("", "--json")
+  with_tool(() => {
+    expect run_command(options, input: dated) == run_command(options, input: galaxy)
+  })
+}
+
+// A reward and then a gift, with these dates as JSON. An empty one is left out.
+fn dated_pair(first: Str, second: Str) -> Text {
+  `{"type": "purchase", "store": "Reward", "bonus_coins": 1`
+    + date_field(first)
+    + "},"
+    + `{"type": "gift", "name": "Rose", "coins": 1, "to": {"creator": "Mia"}`
+    + date_field(second)
+    + "}"
+}
+
+fn date_field(date: Str) -> Text {
+  if date.is_empty() { "" } else { `, "date": "` + date + `"` }
+}
+
+table BadDates | first: Str   | second: Str  | message: Str {
+  backwards    | "2026-12-02" | "2026-12-01" | `": its date, 2026-12-01, is earlier than the one before it, 2026-12-02`
+  only_first   | "2026-12-01" | ""           | `": it needs a date, since the first event has one`
+  only_second  | ""           | "2026-12-01" | `": it can't have a date, since the first event has none`
+  no_such_day  | "2026-12-01" | "2027-02-29" | `.date": must be a date, such as 2026-01-02`
+  too_short    | "2026-12-01" | "2027-1-5"   | `.date": must be a date, such as 2026-01-02`
+  year_zero    | "0001-01-01" | "0000-12-31" | `.date": must be in the years 0001 to 9999`
+}
+
+test "an event with a bad date is refused" with scenarios {
+  bad = each(BadDates.all)
+  with_tool(() => expect_refused(dated_pair(bad.first, bad.second), `"events[1]` + bad.message))
+}
+
+test "dates can run from the year 1 to the year 9999" with scenarios {
+  with_tool(() => {
+    expect run_command("", input: history_of(dated_pair("0001-01-01", "9999-12-31")))
+      == run_command("", input: history_of(dated_pair("", "")))
+  })
+}
