@@ -1,0 +1,91 @@
+import ./cases { gift, history_of, pack, period, reward, thirds, winter }
+
+const galaxy: Str = embed "examples/galaxy.json"
+const most = Int.max_value()
+
+// Opening, Bought, Spent and Closing, each as its paid coins, bonus coins and cash.
+fn Statement.balances(self) -> Text {
+  [@opening, @bought, @spent, @closing]
+    .map(row => "{row.paid_coins} {row.bonus_coins} {row.cash}")
+    .join(", ")
+}
+
+table Winter | from: Str    | to: Str      | balances: Str {
+  november   | ""           | "2026-11-30" | "0 0 0.00, 70 5 0.99, 1 0 0.01, 69 5 0.98"
+  december   | "2026-12-01" | "2026-12-31" | "69 5 0.98, 0 0 0.00, 39 0 0.56, 30 5 0.42"
+  january    | "2027-01-01" | ""           | "30 5 0.42, 0 0 0.00, 30 5 0.42, 0 0 0.00"
+  whole      | ""           | ""           | "0 0 0.00, 70 5 0.99, 70 5 0.99, 0 0 0.00"
+  too_early  | ""           | "2026-11-29" | "0 0 0.00, 0 0 0.00, 0 0 0.00, 0 0 0.00"
+  quiet      | "2026-12-02" | "2026-12-30" | "39 5 0.55, 0 0 0.00, 0 0 0.00, 39 5 0.55"
+}
+
+test "a period has the events from its first day to its last" {
+  part = each(Winter.all)
+  expect Statement.of(winter(), period(part.from, part.to)).balances() == part.balances
+}
+
+test "undated events have a statement, but not for a period with a first or last day" {
+  history = json.decode<History>(galaxy)
+  expect Statement.of(history).balances() == "0 0 0.00, 2000 100 22.00, 1500 100 17.00, 500 0 5.00"
+  expect Statement.of(history, period("2026-12-01", "")) fails NoStatement.undated
+  expect Statement.of(history, period("", "2026-12-01")) fails NoStatement.undated
+}
+
+test "a history with no events has a statement for any period" {
+  expect Statement.of(history_of([]), period("2026-12-01", "2026-12-31")).balances()
+    == "0 0 0.00, 0 0 0.00, 0 0 0.00, 0 0 0.00"
+}
+
+test "one day after another loses no cent" {
+  (date, balances) = each(
+    ("2026-12-01", "0 0 0.00, 3 0 1.00, 1 0 0.33, 2 0 0.67"),
+    ("2026-12-02", "2 0 0.67, 0 0 0.00, 1 0 0.34, 1 0 0.33"),
+    ("2026-12-03", "1 0 0.33, 0 0 0.00, 1 0 0.33, 0 0 0.00"),
+  )
+
+  expect Statement.of(thirds(), period(date, date)).balances() == balances
+}
+
+test "half a cent that's still held is rounded up" {
+  statement = Statement.of(history_of([pack("", 1, 200), gift("", "Mia", 1)]))
+  expect statement.balances() == "0 0 0.00, 200 0 1.00, 1 0 0.00, 199 0 1.00"
+}
+
+test "an event after the period still refuses the history" {
+  history = history_of(thirds().events + [gift("2026-12-09", "Mia", 1)])
+  expect Statement.of(history, period("", "2026-12-01")) fails Refused { event_index: 4, .. }
+}
+
+test "only the coins that a statement shows have to be few enough to count" {
+  history = history_of([
+    reward("2026-12-01", most),
+    gift("2026-12-01", "Mia", most),
+    reward("2026-12-02", 1),
+    gift("2026-12-03", "Leo", 1),
+  ])
+
+  expect Statement.of(history, period("2026-12-01", "2026-12-01")).balances()
+    == "0 0 0.00, 0 {most} 0.00, 0 {most} 0.00, 0 0 0.00"
+  expect Statement.of(history, period("2026-12-02", "2026-12-02")).balances()
+    == "0 0 0.00, 0 1 0.00, 0 0 0.00, 0 1 0.00"
+  expect Statement.of(history, period("2026-12-04", "")).balances()
+    == "0 0 0.00, 0 0 0.00, 0 0 0.00, 0 0 0.00"
+  expect Statement.of(history, period("2026-12-01", "2026-12-02")) fails NoStatement.count_too_large
+}
+
+test "Spent can be too large to count where Bought isn't" {
+  (first, second) = each(
+    (reward("2026-12-01", most), reward("2026-12-02", 1)),
+    (pack("2026-12-01", 1, most), pack("2026-12-02", 1, 1)),
+  )
+
+  history =
+    history_of([first, gift("2026-12-02", "Mia", most), second, gift("2026-12-02", "Leo", 1)])
+  expect Statement.of(history, period("2026-12-02", "")) fails NoStatement.count_too_large
+}
+
+test "the most that can be paid is held, and then spent, to the cent" {
+  history = history_of([pack("2026-12-01", 9_223_372_036_854.77, 1), gift("2026-12-02", "Mia", 1)])
+  expect Statement.of(history, period("2026-12-02", "")).balances()
+    == "1 0 9223372036854.77, 0 0 0.00, 1 0 9223372036854.77, 0 0 0.00"
+}
