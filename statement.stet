@@ -5,6 +5,7 @@ import json { Json }
 import ./balance { Balance, bought_in, held_after, spent_on }
 import ./dates { Day, Period }
 import ./history { Event, History, Refused }
+import ./lines { Line, lines_for }
 
 pub type Statement {
   pub readonly from: Day?,
@@ -13,6 +14,7 @@ pub type Statement {
   pub readonly bought: Balance,
   pub readonly spent: Balance,
   pub readonly closing: Balance,
+  pub readonly lines: List<Line>,
 }
 
 pub Statement is Json
@@ -47,7 +49,8 @@ pub fn Statement.of(history: History, period: Period = Period {}) -> Statement
   bought = bought_in(events[start..end]) else fail NoStatement.count_too_large
   spent = spent_on(within, opening.cash + bought.cash - closing.cash)
     else fail NoStatement.count_too_large
-  Statement { from: period.from, to: period.to, opening, bought, spent, closing }
+  lines = lines_for(within, spent.cash)
+  Statement { from: period.from, to: period.to, opening, bought, spent, closing, lines }
 }
 
 fn gift_count(events: [Event]) -> Int { events.count(event => event is :gift(_)) }

@@ -1,4 +1,7 @@
 import ./cases { gift, history_of, pack, period, reward, thirds, winter }
+import ./gifts { Gift }
+import ./packs { Purchase }
+import ./sharing { Partner, Recipients }
 
 const galaxy: Str = embed "examples/galaxy.json"
 const most = Int.max_value()
@@ -88,4 +91,67 @@ test "the most that can be paid is held, and then spent, to the cent" {
   history = history_of([pack("2026-12-01", 9_223_372_036_854.77, 1), gift("2026-12-02", "Mia", 1)])
   expect Statement.of(history, period("2026-12-02", "")).balances()
     == "1 0 9223372036854.77, 0 0 0.00, 1 0 9223372036854.77, 0 0 0.00"
+}
+
+// Each line's name, or else its role, and its Amount.
+fn Statement.amounts(self) -> Text {
+  @lines.map(line => "{line.name else line.role.name} {line.amount}").join(", ")
+}
+
+test "the lines have the creators, co-hosts, agencies, app, stores and tax, in that order" {
+  expect Statement.of(winter()).amounts()
+    == "Mia 0.16, Leo 0.10, Mia 0.02, app 0.29, Web 0.25, tax 0.17"
+  expect Statement.of(json.decode<History>(galaxy)).amounts()
+    == "Mia 3.54, Leo 1.18, Starlight 1.18, app 5.90, Phone store 3.00, Web 0.20, tax 2.00"
+}
+
+test "each day's lines add up to what was spent on it" {
+  (from, to, amounts) = each(
+    ("2026-12-01", "2026-12-01", "Mia 0.16, app 0.17, Web 0.00, tax 0.00"),
+    ("2026-12-02", "2026-12-02", "Mia 0.17, app 0.17, Web 0.00, tax 0.00"),
+    ("2026-12-03", "2026-12-03", "Mia 0.17, app 0.16, Web 0.00, tax 0.00"),
+    ("2026-12-04", "", "app 0.00, tax 0.00"),
+  )
+
+  expect Statement.of(thirds(), period(from, to)).amounts() == amounts
+}
+
+test "tied lines go by their names' code points, and the earlier ones get the odd cents" {
+  history =
+    history_of([pack("", 1, 100), gift("", "Mia", 1), gift("", "Leo", 1), gift("", "ana", 1)])
+  statement = Statement.of(history)
+  expect statement.amounts() == "Leo 0.01, Mia 0.01, ana 0.00, app 0.01, Web 0.00, tax 0.00"
+  expect statement.lines.map(line => line.exact) == [0.005, 0.005, 0.005, 0.015, 0, 0]
+}
+
+test "names match only if they're identical, and aren't ordered as UTF-16 would be" {
+  names: List<Text> = ["Mia", "Mia ", "e\u{301}", "mia", "\u{e9}", "\u{ff21}", "\u{1f339}"]
+  history = history_of([reward("", 9)] + names.reversed().map(name => gift("", name, 1)))
+  creators = Statement.of(history).lines.filter(line => line.role == :creator)
+  expect creators.map(line => "{line.name else ""}") == names
+}
+
+test "a line keeps its Exact when no whole cent was spent" {
+  statement = Statement.of(history_of([pack("", 1, 200), gift("", "Mia", 1)]))
+  expect statement.lines[0] == Line { role: :creator, name: "Mia", amount: 0, exact: 0.0025 }
+}
+
+test "those who got nothing have lines, but a store whose coins weren't spent has none" {
+  history = history_of([reward("", 10), gift("", "Mia", 4), pack("", 1, 100)])
+  expect Statement.of(history).amounts() == "Mia 0.00, app 0.00, Daily reward 0.00, tax 0.00"
+}
+
+test "one name has one line in each of its roles, across deals and packs" {
+  purchase = Purchase { store: "Mia", price: 100, paid_coins: 1, store_fee_percent: 20 }
+  mia = Partner { name: "Mia", percent: 25 }
+  to = Recipients { creator: "Mia", agency: mia, cohosts: [mia, Partner { ..mia, percent: 10 }] }
+  history = history_of([
+    :purchase(purchase),
+    :purchase(Purchase { ..purchase, store_fee_percent: 4 }),
+    :gift(Gift { name: "Rose", coins: 1, to }),
+    gift("", "Mia", 1),
+  ])
+
+  expect Statement.of(history).amounts()
+    == "Mia 67.50, Mia 10.50, Mia 10.00, app 88.00, Mia 24.00, tax 0.00"
 }
