@@ -3,6 +3,7 @@ pub module
 
 import json { Json }
 import ./balance { Balance, bought_in, held_after, spent_on }
+import ./creators { CreatorTotal, creators_on }
 import ./dates { Day, Period }
 import ./history { Event, History, Refused }
 import ./lines { Line, lines_for }
@@ -14,6 +15,7 @@ pub type Statement {
   pub readonly bought: Balance,
   pub readonly spent: Balance,
   pub readonly closing: Balance,
+  pub readonly creators: List<CreatorTotal>,
   pub readonly lines: List<Line>,
 }
 
@@ -49,8 +51,9 @@ pub fn Statement.of(history: History, period: Period = Period {}) -> Statement
   bought = bought_in(events[start..end]) else fail NoStatement.count_too_large
   spent = spent_on(within, opening.cash + bought.cash - closing.cash)
     else fail NoStatement.count_too_large
+  creators = creators_on(within) else fail NoStatement.count_too_large
   lines = lines_for(within, spent.cash)
-  Statement { from: period.from, to: period.to, opening, bought, spent, closing, lines }
+  Statement { from: period.from, to: period.to, opening, bought, spent, closing, creators, lines }
 }
 
 fn gift_count(events: [Event]) -> Int { events.count(event => event is :gift(_)) }

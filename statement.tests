@@ -127,8 +127,9 @@ test "tied lines go by their names' code points, and the earlier ones get the od
 test "names match only if they're identical, and aren't ordered as UTF-16 would be" {
   names: List<Text> = ["Mia", "Mia ", "e\u{301}", "mia", "\u{e9}", "\u{ff21}", "\u{1f339}"]
   history = history_of([reward("", 9)] + names.reversed().map(name => gift("", name, 1)))
-  creators = Statement.of(history).lines.filter(line => line.role == :creator)
-  expect creators.map(line => "{line.name else ""}") == names
+  statement = Statement.of(history)
+  expect statement.lines[..names.size].map(line => "{line.name else ""}") == names
+  expect statement.creators.map(creator => "{creator.name}") == names
 }
 
 test "a line keeps its Exact when no whole cent was spent" {
@@ -154,4 +155,18 @@ test "one name has one line in each of its roles, across deals and packs" {
 
   expect Statement.of(history).amounts()
     == "Mia 67.50, Mia 10.50, Mia 10.00, app 88.00, Mia 24.00, tax 0.00"
+}
+
+test "a creator's total leaves out what they got as a co-host" {
+  expect Statement.of(winter()).creators == [
+    CreatorTotal { name: "Mia", gifts: 3, coins: 45, cash_value: 0.565714, gets: 0.162857 },
+    CreatorTotal { name: "Leo", gifts: 1, coins: 30, cash_value: 0.424286, gets: 0.097714 },
+  ]
+}
+
+test "one creator's coins can be too many to count where each kind isn't" {
+  first: List<Event> = [reward("", most), gift("", "Mia", most), pack("", 1, 1)]
+  expect Statement.of(history_of(first + [gift("", "Mia", 1)])) fails NoStatement.count_too_large
+  expect Statement.of(history_of(first + [gift("", "Leo", 1)])).creators.map(total => total.coins)
+    == [1, most]
 }
