@@ -1,10 +1,14 @@
-// Lays a receipt out for a viewer to read.
+// Lays a receipt or a statement out for a viewer to read.
 pub module
 
 import printf
 import unicode
+import ./balance { Balance }
+import ./creators { CreatorTotal }
 import ./gifts { Receipt }
-import ./money { Money }
+import ./lines { Line, Role }
+import ./money { Money, Price }
+import ./statement { Statement }
 
 // A cell that's wider than a terminal can't be lined up with anything.
 const widest_padded_cell = 80
@@ -98,6 +102,76 @@ fn shares_table(receipt: Receipt, places: Places) -> Text {
   format_rows(rows, [:left, :right])
 }
 
+pub fn statement_text(statement: Statement) -> Text {
+  var parts: List<Text> = ["{statement_headline(statement)}\n", balance_table(statement)]
+  if not statement.creators.is_empty() { parts.push(creators_table(statement.creators)) }
+  parts.push(lines_table(statement.lines))
+  parts.join("\n")
+}
+
+fn statement_headline(statement: Statement) -> Text {
+  from = statement.from.map(day => "{day}") else "start"
+  to = statement.to.map(day => "{day}") else "end"
+  "Statement, {from} to {to}: creators get {cents(statement.creators_get())}"
+    + " of the {cents(statement.spent.cash)} spent"
+}
+
+fn balance_table(statement: Statement) -> Text {
+  rows: List<List<Text>> = [
+    ["Balance", "Paid coins", "Bonus coins", "Cash"],
+    balance_row("Opening", statement.opening),
+    balance_row("Bought", statement.bought),
+    balance_row("Spent", statement.spent),
+    balance_row("Closing", statement.closing),
+  ]
+
+  format_rows(rows, [:left, :right, :right, :right])
+}
+
+fn balance_row(label: Str, balance: Balance) -> List<Text> {
+  [label, balance.paid_coins.with_commas(), balance.bonus_coins.with_commas(), cents(balance.cash)]
+}
+
+fn creators_table(creators: [CreatorTotal]) -> Text {
+  var rows: List<List<Text>> = [["Creator", "Gifts", "Coins", "Cash value", "Gets", "Percent"]]
+  for creator in creators {
+    rows.push([
+      creator.name,
+      creator.gifts.with_commas(),
+      creator.coins.with_commas(),
+      amount(creator.cash_value, 6),
+      amount(creator.gets, 6),
+      if creator.cash_value == 0 { "-" } else { "{percent_of(creator.gets, creator.cash_value)}%" },
+    ])
+  }
+
+  format_rows(rows, [:left, :right, :right, :right, :right, :right])
+}
+
+fn lines_table(lines: [Line]) -> Text {
+  var rows: List<List<Text>> = [["Paid to", "Amount", "Exact"]]
+  for line in lines {
+    label = if line.name is some(name) {
+      "{title(line.role)}: {name}"
+    } else {
+      "{title(line.role)}"
+    }
+
+    rows.push([label, cents(line.amount), amount(line.exact, 6)])
+  }
+
+  format_rows(rows, [:left, :right, :right])
+}
+
+table title(role: Role) -> Str {
+  :creator => "Creator"
+  :cohost  => "Co-host"
+  :agency  => "Agency"
+  :app     => "App"
+  :store   => "Store"
+  :tax     => "Tax"
+}
+
 // Lines the rows up in columns. A row with a very long label is laid out by itself, since padding
 // every other row to match would make a receipt as large as that label times its rows.
 fn format_rows(rows: [List<Text>], alignments: [unicode.Align]) -> Text {
@@ -130,6 +204,8 @@ fn amount(money: Money, places: Places) -> Text {
   digits = money.units % 1_000_000 / last_place(places)
   "{(money.units / 1_000_000).with_commas()}.{digits.zero_pad(places)}"
 }
+
+fn cents(price: Price) -> Text { price.text().with_commas() }
 
 fn percent_of(part: Money, total: Money) -> Text {
   tenths = part.units.mul_div(1000, total.units, :half_up) else panic("a share is part of a total")

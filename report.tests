@@ -1,4 +1,6 @@
+import ./cases { history_of, period, reward, thirds, winter }
 import ./gifts { Gift, Terms, Viewer }
+import ./history { Event }
 import ./names { Name }
 import ./packs { Purchase }
 import ./sharing { Partner, Recipients }
@@ -171,4 +173,115 @@ test "rows are lined up with a label of up to 80 columns, however it's spelled" 
   (letter, count) = each(("x", 80), ("é", 80), ("美", 40), ("\n", 80))
   expect format_rows([["a", "1"], [letter.repeat(count), "2"]], []).lines()[0].size == 83
   expect format_rows([["a", "1"], [letter.repeat(count + 1), "2"]], []).lines()[0] == "a  1"
+}
+
+test "a statement has a headline, a balance, its creators and its lines" {
+  expect statement_text(Statement.of(winter(), period("2026-12-01", "2026-12-31"))) == """
+    Statement, 2026-12-01 to 2026-12-31: creators get 0.14 of the 0.56 spent
+
+    Balance  Paid coins  Bonus coins  Cash
+    Opening          69            5  0.98
+    Bought            0            0  0.00
+    Spent            39            0  0.56
+    Closing          30            5  0.42
+
+    Creator  Gifts  Coins  Cash value      Gets  Percent
+    Leo          1     30    0.424286  0.097714    23.0%
+    Mia          1      9    0.127285  0.036643    28.8%
+
+    Paid to       Amount     Exact
+    Creator: Leo    0.10  0.097714
+    Creator: Mia    0.04  0.036643
+    Co-host: Mia    0.02  0.024429
+    App             0.16  0.158785
+    Store: Web      0.14  0.139286
+    Tax             0.10  0.094714
+
+    """
+  expect statement_text(Statement.of(winter())).lines()[0]
+    == "Statement, start to end: creators get 0.26 of the 0.99 spent"
+}
+
+test "a statement with no gifts has no table of creators" {
+  expect statement_text(Statement.of(thirds(), period("2026-12-04", ""))) == """
+    Statement, 2026-12-04 to end: creators get 0.00 of the 0.00 spent
+
+    Balance  Paid coins  Bonus coins  Cash
+    Opening           0            0  0.00
+    Bought            0            0  0.00
+    Spent             0            0  0.00
+    Closing           0            0  0.00
+
+    Paid to  Amount     Exact
+    App        0.00  0.000000
+    Tax        0.00  0.000000
+
+    """
+}
+
+test "a creator who was sent only free coins has no percent" {
+  history = history_of([reward("", 10), cases.gift("", "Mia", 4)])
+  expect statement_text(Statement.of(history)) == """
+    Statement, start to end: creators get 0.00 of the 0.00 spent
+
+    Balance  Paid coins  Bonus coins  Cash
+    Opening           0            0  0.00
+    Bought            0           10  0.00
+    Spent             0            4  0.00
+    Closing           0            6  0.00
+
+    Creator  Gifts  Coins  Cash value      Gets  Percent
+    Mia          1      4    0.000000  0.000000        -
+
+    Paid to              Amount     Exact
+    Creator: Mia           0.00  0.000000
+    App                    0.00  0.000000
+    Store: Daily reward    0.00  0.000000
+    Tax                    0.00  0.000000
+
+    """
+}
+
+test "a statement's large numbers have commas" {
+  to = Recipients { creator: "Mia", agency: Partner { name: "Starlight", percent: 20 } }
+  history = history_of(
+    [cases.pack("", 20_000, 4000), reward("", 1000)]
+      + List.filled(1000, Event.gift(Gift { name: "Rose", coins: 3, to }))
+  )
+
+  expect statement_text(Statement.of(history)) == """
+    Statement, start to end: creators get 6,000.00 of the 15,000.00 spent
+
+    Balance  Paid coins  Bonus coins       Cash
+    Opening           0            0       0.00
+    Bought        4,000        1,000  20,000.00
+    Spent         3,000            0  15,000.00
+    Closing       1,000        1,000   5,000.00
+
+    Creator  Gifts  Coins     Cash value          Gets  Percent
+    Mia      1,000  3,000  15,000.000000  6,000.000000    40.0%
+
+    Paid to              Amount         Exact
+    Creator: Mia       6,000.00  6,000.000000
+    Agency: Starlight  1,500.00  1,500.000000
+    App                7,500.00  7,500.000000
+    Store: Web             0.00      0.000000
+    Tax                    0.00      0.000000
+
+    """
+}
+
+test "a name on a statement can't add a line, or widen the other rows" {
+  long = "x".repeat(81)
+  history = history_of([reward("", 2), cases.gift("", "A\nB", 1), cases.gift("", long, 1)])
+  expect statement_text(Statement.of(history)).lines()[8..16] == [
+    "Creator  Gifts  Coins  Cash value      Gets  Percent",
+    "A\u{fffd}B          1      1    0.000000  0.000000        -",
+    "{long}  1  1  0.000000  0.000000  -",
+    "",
+    "Paid to              Amount     Exact",
+    "Creator: A\u{fffd}B           0.00  0.000000",
+    "Creator: {long}  0.00  0.000000",
+    "App                    0.00  0.000000",
+  ]
 }

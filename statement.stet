@@ -7,6 +7,7 @@ import ./creators { CreatorTotal, creators_on }
 import ./dates { Day, Period }
 import ./history { Event, History, Refused }
 import ./lines { Line, lines_for }
+import ./money { Price }
 
 pub type Statement {
   pub readonly from: Day?,
@@ -54,6 +55,11 @@ pub fn Statement.of(history: History, period: Period = Period {}) -> Statement
   creators = creators_on(within) else fail NoStatement.count_too_large
   lines = lines_for(within, spent.cash)
   Statement { from: period.from, to: period.to, opening, bought, spent, closing, creators, lines }
+}
+
+// The sum of the creators' amounts.
+pub fn Statement.creators_get(self) -> Price {
+  Price.units(@lines.sum(line => if line.role == :creator { line.amount.units } else { 0 }))
 }
 
 fn gift_count(events: [Event]) -> Int { events.count(event => event is :gift(_)) }
