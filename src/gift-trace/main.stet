@@ -1,22 +1,35 @@
-// Reads a viewer's history as JSON, and prints a receipt for each gift in it.
+// Reads a viewer's history as JSON, and prints a receipt for each gift in it, or a statement.
 
 // This covers the library too.
 must only panic explicitly
 
 import cli
+import dates { Day, Period, are_in_order }
 import history { History }
 import io
 import json
 import report
+import statement { Statement }
 import system
 
 // Shows where the money behind each of a viewer's gifts goes.
 data Options {
-  file: cli.File?,  // the viewer's history, as JSON (standard input if it's left out)
-  as_json: Bool,    // print the receipts as JSON
+  file: cli.File?,     // the viewer's history, as JSON (standard input if it's left out)
+  as_json: Bool,       // print the receipts or the statement as JSON
+  as_statement: Bool,  // print one statement instead of receipts
+  from: Day?,          // the statement's first day, as YYYY-MM-DD
+  to: Day?,            // the statement's last day, as YYYY-MM-DD
 }
+  where as_statement or (from is none and to is none), "--from and --to need --statement",
+    are_in_order(from, to), "--from is later than --to"
 
-Options is cli.Cli { file as "FILE", as_json as "--json" }
+Options is cli.Cli {
+  file as "FILE",
+  as_json as "--json",
+  as_statement as "--statement",
+  from as "--from DATE",
+  to as "--to DATE"
+}
 
 fn main() -> u8 {
   options = cli.read<Options>("gift-trace") catch e { return cli.report(e) }
@@ -24,18 +37,25 @@ fn main() -> u8 {
     return report_error(2, "{e}")
   }
 
-  // The reading is strict, so that a misspelled fee is refused and isn't taken as no fee.
-  receipts = json.decode_strict<History>(input).receipts() catch e { return report_error(1, "{e}") }
-
-  output = if options.as_json {
-    "{json.pretty(json.encode(receipts))}\n"
-  } else {
-    receipts.map(receipt => report.text(receipt)).join("\n")
-  }
-
+  output = output_for(input, options) catch e { return report_error(1, "{e}") }
   io.write_stdout(output) catch e { return report_error(3, "the output is incomplete: {e}") }
   0
 }
+
+fn output_for(input: [u8], options: Options) -> Text {
+  if options.as_statement {
+    statement = Statement.of(read_history(input), Period { from: options.from, to: options.to })
+    if options.as_json { return "{json.pretty(json.encode(statement))}\n" }
+    return report.statement_text(statement)
+  }
+
+  receipts = read_history(input).receipts()
+  if options.as_json { return "{json.pretty(json.encode(receipts))}\n" }
+  receipts.map(receipt => report.text(receipt)).join("\n")
+}
+
+// The reading is strict, so that a misspelled fee is refused and isn't taken as no fee.
+fn read_history(input: [u8]) -> History { json.decode_strict<History>(input) }
 
 fn report_error(exit_code: u8, message: Str) -> u8 {
   io.report(exit_code, "gift-trace: {system.unquoted_line(message)}")

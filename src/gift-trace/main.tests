@@ -12,8 +12,8 @@ fn history_of(events: Str, order: Str = "paid_first") -> Text {
   `{"terms": {"spending_order": "` + order + `", "app_percent": 50}, "events": [` + events + "]}"
 }
 
-fn expect_refused(events: Str, message: Str) {
-  expect run_command("", input: history_of(events))
+fn expect_refused(events: Str, message: Str, options: Str = "") {
+  expect run_command(options, input: history_of(events))
     == CommandResult { exit_code: 1, stderr: "gift-trace: {message}\n" }
 }
 
@@ -336,12 +336,160 @@ table BadDates | first: Str   | second: Str  | message: Str {
 
 test "an event with a bad date is refused" with scenarios {
   bad = each(BadDates.all)
-  with_tool(() => expect_refused(dated_pair(bad.first, bad.second), `"events[1]` + bad.message))
+  options = each("", "--statement")
+  with_tool(
+    () => expect_refused(dated_pair(bad.first, bad.second), `"events[1]` + bad.message, options)
+  )
 }
 
 test "dates can run from the year 1 to the year 9999" with scenarios {
   with_tool(() => {
     expect run_command("", input: history_of(dated_pair("0001-01-01", "9999-12-31")))
       == run_command("", input: history_of(dated_pair("", "")))
+  })
+}
+
+test "a statement is printed instead of the receipts" with scenarios {
+  expected = """
+    Statement, start to end: creators get 3.54 of the 17.00 spent
+
+    Balance  Paid coins  Bonus coins   Cash
+    Opening           0            0   0.00
+    Bought        2,000          100  22.00
+    Spent         1,500          100  17.00
+    Closing         500            0   5.00
+
+    Creator  Gifts  Coins  Cash value      Gets  Percent
+    Mia          1  1,600   17.000000  3.540000    20.8%
+
+    Paid to             Amount     Exact
+    Creator: Mia          3.54  3.540000
+    Co-host: Leo          1.18  1.180000
+    Agency: Starlight     1.18  1.180000
+    App                   5.90  5.900000
+    Store: Phone store    3.00  3.000000
+    Store: Web            0.20  0.200000
+    Tax                   2.00  2.000000
+
+    """
+  with_tool(() => {
+    expect run_command("--statement galaxy.json") == CommandResult { stdout: expected }
+
+    as_json = json.parse(run_command("--statement --json galaxy.json").stdout)
+    expect as_json.at("lines").items().map(line => line.at("role").text()).join(" ")
+      == "creator cohost agency app store store tax"
+  })
+}
+
+fn dated_rose(date: Str, coins: Int, to: Str = `"creator": "Mia"`) -> Text {
+  `{"type": "gift", "name": "Rose", "coins": `
+    + "{coins}"
+    + `, "to": {`
+    + to
+    + "}"
+    + date_field(date)
+    + "}"
+}
+
+fn winter() -> Text {
+  events: List<Text> = [
+    `{"type": "purchase", "date": "2026-11-30", "store": "Web", "price": 0.99, "paid_coins": 70,`
+      + `"bonus_coins": 5, "tax_percent": 20, "store_fee_percent": 30}`,
+    dated_rose("2026-11-30", 1),
+    dated_rose("2026-12-01", 30, `"creator": "Leo", "cohosts": [{"name": "Mia", "percent": 20}]`),
+    dated_rose("2026-12-31", 9),
+    dated_rose("2027-01-01", 35),
+  ]
+
+  history_of(events.join(", "))
+}
+
+test "the options give a statement's first and last days" with scenarios {
+  (options, headline) = each(
+    (
+      "--from 2026-12-01 --to 2026-12-31",
+      "2026-12-01 to 2026-12-31: creators get 0.14 of the 0.56",
+    ),
+    (
+      "--from 2026-12-01 --to 2026-12-01",
+      "2026-12-01 to 2026-12-01: creators get 0.10 of the 0.43",
+    ),
+    ("--from 2027-01-01", "2027-01-01 to end: creators get 0.12 of the 0.42"),
+    ("--to 2026-11-30", "start to 2026-11-30: creators get 0.00 of the 0.01"),
+  )
+
+  with_tool(() => {
+    expect run_command("--statement {options}", input: winter()).stdout.lines()[0]
+      == "Statement, {headline} spent"
+  })
+}
+
+test "a statement can be printed as JSON" with scenarios {
+  expected = `{"to":"2026-11-30",`
+    + `"opening":{"paid_coins":0,"bonus_coins":0,"cash":0.00},`
+    + `"bought":{"paid_coins":70,"bonus_coins":5,"cash":0.99},`
+    + `"spent":{"paid_coins":1,"bonus_coins":0,"cash":0.01},`
+    + `"closing":{"paid_coins":69,"bonus_coins":5,"cash":0.98},`
+    + `"creators":[{"name":"Mia","gifts":1,"coins":1,"cash_value":0.014143,"gets":0.004071}],`
+    + `"lines":[{"role":"creator","name":"Mia","amount":0.00,"exact":0.004071},`
+    + `{"role":"app","amount":0.01,"exact":0.004072},`
+    + `{"role":"store","name":"Web","amount":0.00,"exact":0.003571},`
+    + `{"role":"tax","amount":0.00,"exact":0.002429}]}`
+  with_tool(() => {
+    expect run_command("--statement --json --to 2026-11-30", input: winter())
+      == CommandResult { stdout: "{json.pretty(expected)}\n" }
+    expect run_command("--statement --json --from 2027-01-01", input: winter()).stdout
+      .starts_with("\{\n  \"from\": \"2027-01-01\",\n  \"opening\": ")
+  })
+}
+
+test "a period that makes no sense exits with 2, before the history is read" with scenarios {
+  (options, message) = each(
+    ("--statement --from 2027-02-29", "--from must be a date, such as 2026-01-02"),
+    ("--statement --to 2027-1-5", "--to must be a date, such as 2026-01-02"),
+    ("--statement --to 0000-12-31", "--to: must be in the years 0001 to 9999"),
+    ("--statement --from 2026-12-02 --to 2026-12-01", "--from is later than --to"),
+    ("--to 2026-12-01", "--from and --to need --statement"),
+    ("--from 2026-12-01", "--from and --to need --statement"),
+  )
+
+  with_tool(() => {
+    expect run_command(options, input: "not a history")
+      == CommandResult { exit_code: 2, stderr: "gift-trace: {message} (see --help)\n" }
+  })
+}
+
+test "a first or last day is refused for undated events" with scenarios {
+  option = each("--from", "--to")
+  message = "the events have no dates, so a statement can't have a first or last day"
+  with_tool(() => {
+    expect run_command("--statement {option} 2026-12-01 galaxy.json")
+      == CommandResult { exit_code: 1, stderr: "gift-trace: {message}\n" }
+  })
+}
+
+test "an event that's refused after the period refuses the statement" with scenarios {
+  with_tool(
+    () => expect_refused(
+      dated_pair("2026-12-01", "2026-12-01") + ", " + dated_rose("2026-12-09", 1),
+      `"events[2]": the gift costs 1 coin, but the viewer has 0`,
+      "--statement --to 2026-12-01",
+    )
+  )
+}
+
+test "a statement whose coins can't be counted is refused, but its receipts aren't" with scenarios {
+  events = `{"type": "purchase", "date": "2026-12-01", "store": "Reward",`
+    + `"bonus_coins": 9223372036854775807}, `
+    + dated_rose("2026-12-01", Int.max_value())
+    + `, {"type": "purchase", "date": "2026-12-02", "store": "Reward", "bonus_coins": 1}`
+  with_tool(() => {
+    expect run_command("", input: history_of(events)).stdout.lines()[0]
+      == "Rose, 9,223,372,036,854,775,807 coins: no cash value, so Mia gets nothing"
+    expect run_command("--statement --to 2026-12-01", input: history_of(events)).stdout.lines()[4]
+      == "Bought            0  9,223,372,036,854,775,807  0.00"
+    expect run_command("--statement --from 2026-12-02", input: history_of(events)).stdout.lines()[4]
+      == "Bought            0            1  0.00"
+    expect_refused(events, "the statement would have more coins than can be counted", "--statement")
   })
 }
