@@ -1,0 +1,219 @@
+// Compares statements with a slow model, which goes through a history one event at a time, and
+// hands out one cent at a time.
+import time
+import ./balance { Balance }
+import ./creators { CreatorTotal }
+import ./dates { Day, Period }
+import ./gifts { Gift, Receipt, Terms }
+import ./history { Event, History }
+import ./lines { Line, Role }
+import ./money { Money, Percent, Price }
+import ./names { Name }
+import ./packs { Purchase }
+import ./sharing { Partner, Recipients }
+import ./statement { Statement }
+import ./wallet { SpendingOrder }
+
+type Few = Int where 0 <= it <= 12
+type Cents = Int where 1 <= it <= 200
+type Rate = Int where 0 <= it <= 100
+
+// Every role draws on the same few names, so that they meet.
+type Person = mia | leo | ana
+
+data Pack { store: Person, cents: Cents, paid: Few, bonus: Few, tax: Rate, fee: Rate }
+data Sending { coins: Few, creator: Person, agency: Person?, cohosts: (Person?, Person?) }
+type Step = buy(Pack) | send(Sending) | next_day
+
+fn day(number: Int) -> Day {
+  Day(time.Date.of(2026, 12, 28)?.plus_days(number) else panic("that's a date"))
+}
+
+// A gift is cut down to the coins that are held, so that the history isn't refused.
+fn history_of(steps: [Step], spending_order: SpendingOrder, app: Rate) -> History {
+  var events = List<Event>(), today = 1, held = 0
+  for step in steps {
+    match step {
+      :next_day => today += 1
+      :buy(pack) => {
+        held += pack.paid + pack.bonus
+        events.push(:purchase(Purchase {
+          store: pack.store.name,
+          price: Price.units(if pack.paid == 0 { 0 } else { pack.cents }),
+          paid_coins: pack.paid,
+          bonus_coins: pack.bonus,
+          tax_percent: Percent(pack.tax),
+          store_fee_percent: Percent(pack.fee),
+          date: day(today),
+        }))
+      }
+      :send(sending) => {
+        coins = min(sending.coins + 1, held)
+        if coins == 0 { continue }
+        held -= coins
+        to = Recipients {
+          creator: sending.creator.name,
+          agency: sending.agency.map(person => Partner { name: person.name, percent: 20 }),
+          cohosts: [sending.cohosts.0, sending.cohosts.1].filter_map(
+            cohost => cohost.map(person => Partner { name: person.name, percent: 25 })
+          ),
+        }
+
+        events.push(:gift(Gift { name: "Rose", coins, to, date: day(today) }))
+      }
+    }
+  }
+
+  History { terms: Terms { spending_order, app_percent: Percent(app) }, events }
+}
+
+data Amounts { paid: Int = 0, bonus: Int = 0, millionths: Int = 0 }
+
+fn Amounts.add(edit self, change: Amounts, sign: Int = 1) {
+  @paid += sign * change.paid
+  @bonus += sign * change.bonus
+  @millionths += sign * change.millionths
+}
+
+fn Amounts.rounded(self) -> Balance {
+  cents = @millionths / 10_000 + Int(@millionths % 10_000 >= 5000)
+  Balance { paid_coins: @paid, bonus_coins: @bonus, cash: Price.units(cents) }
+}
+
+fn amounts_on(receipt: Receipt) -> Amounts {
+  paid = receipt.draws.filter(draw => draw.kind == :paid).sum(draw => draw.coins)
+  Amounts { paid, bonus: receipt.coins - paid, millionths: receipt.cash_value.units }
+}
+
+// Each payment to this role on a receipt.
+fn payments(receipt: Receipt, role: Role) -> List<(Name?, Money)> {
+  shares = receipt.shares
+  match role {
+    :creator => [(shares.creator.name, shares.creator.amount)]
+    :cohost => shares.cohosts.map(cohost => (some(cohost.name), cohost.amount))
+    :agency => if shares.agency is some(agency) { [(agency.name, agency.amount)] } else { [] }
+    :app => [(none, shares.app)]
+    :store => receipt.draws.map(draw => (some(draw.store), draw.store_fee))
+    :tax => [(none, receipt.tax)]
+  }
+}
+
+fn model_lines(receipts: [Receipt], spent: Price) -> List<Line> {
+  var lines = List<Line>()
+  for role in [Role.creator, :cohost, :agency, :app, :store, :tax] {
+    paid = receipts.flat_map(receipt => payments(receipt, role))
+    is_always_shown = role is :app | :tax
+    names: List<Name?> = if is_always_shown { [none] } else { ["ana", "leo", "mia"] }
+    var of_role = List<Line>()
+    for name in names {
+      own = paid.filter(payment => payment.0 == name)
+      if own.is_empty() and not is_always_shown { continue }
+      exact = own.sum(payment => payment.1.units)
+      of_role.push(Line {
+        role,
+        name,
+        amount: Price.units(exact / 10_000),
+        exact: Money.units(exact),
+      })
+    }
+
+    lines += of_role.sorted_by(line => -line.exact.units)
+  }
+
+  while lines.sum(line => line.amount.units) < spent.units {
+    most_lost = lines.map(line => lost_by(line)).max() else panic("the app has a line")
+    at = lines.find_where(line => lost_by(line) == most_lost) else panic("one lost the most")
+    lines[at].amount += 0.01
+  }
+
+  lines
+}
+
+fn lost_by(line: Line) -> Int { line.exact.units - line.amount.units * 10_000 }
+
+fn model_creator(name: Name, receipts: [Receipt]) -> CreatorTotal {
+  own = receipts.filter(receipt => receipt.shares.creator.name == name)
+  CreatorTotal {
+    name,
+    gifts: own.size,
+    coins: own.sum(receipt => receipt.coins),
+    cash_value: Money.units(own.sum(receipt => receipt.cash_value.units)),
+    gets: Money.units(own.sum(receipt => receipt.shares.creator.amount.units)),
+  }
+}
+
+fn expect_model(history: History, period: Period) {
+  var opening = Amounts {}, bought = Amounts {}, spent = Amounts {}, closing = Amounts {}
+  var unseen = history.receipts().reversed(), within = List<Receipt>()
+  for event in history.events {
+    date = event.date() else panic("these events have dates")
+    if period.to is some(last) and date > last { continue }
+    is_early = period.from is some(first) and date < first
+    match event {
+      :purchase(pack) => {
+        change = Amounts {
+          paid: pack.paid_coins,
+          bonus: pack.bonus_coins,
+          millionths: pack.price.units * 10_000,
+        }
+
+        if is_early { opening.add(change) } else { bought.add(change) }
+        closing.add(change)
+      }
+      :gift(_) => {
+        receipt = unseen.pop() else panic("each gift has a receipt")
+        if is_early { opening.add(amounts_on(receipt), -1) } else { spent.add(amounts_on(receipt)) }
+        closing.add(amounts_on(receipt), -1)
+        if not is_early { within.push(receipt) }
+      }
+    }
+  }
+
+  cash = opening.rounded().cash + bought.rounded().cash - closing.rounded().cash
+  lines = model_lines(within, cash)
+  names = lines.filter(line => line.role == :creator).filter_map(line => line.name)
+
+  statement = Statement.of(history, period)
+  expect (statement.from, statement.to) == (period.from, period.to)
+  expect (statement.opening, statement.closing) == (opening.rounded(), closing.rounded())
+  expect (statement.bought, statement.spent)
+    == (bought.rounded(), Balance { ..spent.rounded(), cash })
+  expect statement.lines == lines
+  expect statement.creators == names.map(name => model_creator(name, within))
+}
+
+test "any period's statement matches the model" (
+  steps: List<Step>,
+  order: SpendingOrder,
+  app: Rate,
+  start: Few,
+  days: Few,
+) {
+  history = history_of(steps, order, app)
+  (first, last) = (day(start / 2), day(start / 2 + days))
+  for from in [none, some(first)] {
+    for to in [none, some(last)] { expect_model(history, Period { from, to }) }
+  }
+}
+
+// This doesn't use the model, so that it would notice if the rules for rounding themselves lost a
+// cent.
+test "a statement for each day accounts for every cent that one for all of them does" (
+  steps: List<Step>,
+  order: SpendingOrder,
+  app: Rate,
+) {
+  history = history_of(steps, order, app)
+  var held = Balance { paid_coins: 0, bonus_coins: 0, cash: 0 }, paid_out = 0
+  for number in 0..=steps.count(step => step is :next_day) + 1 {
+    statement = Statement.of(history, Period { from: day(number), to: day(number) })
+    expect statement.opening == held
+    expect statement.lines.all(line => lost_by(line).abs() < 10_000)
+    held = statement.closing
+    paid_out += statement.lines.sum(line => line.amount.units)
+  }
+
+  whole = Statement.of(history)
+  expect held == whole.closing
+  expect paid_out + held.cash.units == whole.bought.cash.units
+}
