@@ -42,7 +42,7 @@ fn main() -> u8 {
   0
 }
 
-fn output_for(input: [u8], options: Options) -> Text {
+fn output_for(take input: List<u8>, options: Options) -> Text {
   if options.as_statement {
     statement = Statement.of(read_history(input), Period { from: options.from, to: options.to })
     if options.as_json { return "{json.pretty(json.encode(statement))}\n" }
@@ -55,7 +55,8 @@ fn output_for(input: [u8], options: Options) -> Text {
 }
 
 // The reading is strict, so that a misspelled fee is refused and isn't taken as no fee.
-fn read_history(input: [u8]) -> History { json.decode_strict<History>(input) }
+// This takes the input, so that its memory is freed before the output is built.
+fn read_history(take input: List<u8>) -> History { json.decode_strict<History>(input) }
 
 fn report_error(exit_code: u8, message: Str) -> u8 {
   io.report(exit_code, "gift-trace: {system.unquoted_line(message)}")
