@@ -27,11 +27,14 @@ stet add "$library" video/gifts
   done
 
 cat > src/main.tests <<'END'
+import time
 import video/gifts { Gift, Terms, Viewer }
-import video/gifts/history { History }
+import video/gifts/dates { Day, Period }
+import video/gifts/history { Event, History }
 import video/gifts/packs { Purchase }
 import video/gifts/report
 import video/gifts/sharing { Recipients }
+import video/gifts/statement { NoStatement, Statement }
 
 const pack = Purchase { store: "Phone store", price: 5, paid_coins: 500, store_fee_percent: 30 }
 const gift = Gift { name: "Confetti", coins: 100, to: Recipients { creator: "Mia" } }
@@ -53,6 +56,22 @@ test "an app can print a history's receipts, or why it was refused" {
   }
 
   expect false
+}
+
+test "an app can get and print a statement" {
+  day = Day(time.Date { year: 2026, month: 12, day: 1 })
+  events: List<Event> = [
+    :purchase(Purchase { ..pack, date: day }),
+    :gift(Gift { ..gift, date: day }),
+  ]
+
+  december = Statement.of(History { terms, events }, Period { from: day })
+  expect december.closing.cash == 4 and december.lines[0].amount == 0.35
+  expect report.statement_text(december)
+    .starts_with("Statement, 2026-12-01 to end: creators get 0.35 of the 1.00 spent")
+
+  undated = History { terms, events: [:purchase(pack)] }
+  expect Statement.of(undated, Period { to: day }) fails NoStatement.undated
 }
 END
 
