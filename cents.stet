@@ -16,7 +16,8 @@ pub fn round_to_total(exact: [Money], total: Price) -> List<Price> {
   claim every at, amount in result { is_within_a_cent(amount.units, exact[at].units) }
 
   var rounded = exact.map(amount => Price.units(amount.units / millionths_per_cent))
-  prove rounded.sum(amount => amount.units) * millionths_per_cent + exact.sum(amount => loss(amount))
+  prove rounded.sum(amount => amount.units) * millionths_per_cent
+      + exact.sum(amount => loss(amount))
     == exact.sum(amount => amount.units)
   needed = total.units - rounded.sum(amount => amount.units)
 
@@ -25,14 +26,20 @@ pub fn round_to_total(exact: [Money], total: Price) -> List<Price> {
   prove by_loss.sum(at => loss(exact[at])) == exact.sum(amount => loss(amount))
   by_loss.sort_by_int(at => -loss(exact[at]))
   prove every at in by_loss { 0 <= at < exact.size }
-  prove every j in 0..by_loss.size { every i in 0..j { by_loss[i] != by_loss[j] } }
+  prove every j in 0..by_loss.size {
+    every i in 0..j { by_loss[i] != by_loss[j] }
+  }
+
   prove by_loss.sum(at => loss(exact[at])) == exact.sum(amount => loss(amount))
   spec losses = by_loss.map(at => loss(exact[at]))
   proof enough_have_lost(losses, needed)
   for turn, at in by_loss[..needed] {
     invariant rounded.size == exact.size
     invariant rounded.sum(amount => amount.units) + needed - turn == total.units
-    invariant every later in by_loss[turn..] { rounded[later].units == exact[later].units / millionths_per_cent }
+    invariant every later in by_loss[turn..] {
+      rounded[later].units == exact[later].units / millionths_per_cent
+    }
+
     invariant every each, amount in rounded { is_within_a_cent(amount.units, exact[each].units) }
 
     prove losses[turn] > 0
@@ -48,13 +55,17 @@ fn loss(amount: Money) -> Int { amount.units % millionths_per_cent }
 // Each amount loses less than a cent, so no cent has to go to one that lost nothing.
 proof fn enough_have_lost(losses: [Int], needed: Int) {
   require every lost in losses { 0 <= lost < millionths_per_cent }
-  require every j in 0..losses.size { every i in 0..j { losses[i] >= losses[j] } }
+  require every j in 0..losses.size {
+    every i in 0..j { losses[i] >= losses[j] }
+  }
+
   require is_within_a_cent(needed, losses.sum())
 
   claim 0 <= needed <= losses.size
   claim every at in 0..needed { losses[at] > 0 }
 
   prove 0 <= losses.sum() <= losses.size * millionths_per_cent
+
   if needed > 0 {
     prove losses[..needed - 1].sum() <= (needed - 1) * millionths_per_cent
     prove losses[needed - 1..].sum() > 0
