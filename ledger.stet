@@ -61,6 +61,10 @@ pub spec fn coins_unspent(purchases: [Purchase], draws: [Draw]) -> Int {
     - draws.sum(draw => draw.coins)
 }
 
+pub spec fn coins_in(draws: [Draw], kind: CoinKind) -> Int {
+  draws.sum(draw => only_if(draw.kind == kind, draw.coins))
+}
+
 pub spec fn cash_in(draws: [Draw]) -> Int { draws.sum(draw => draw.cash_value.units) }
 
 pub spec fn cash_drawn(draws: [Draw], number: Int) -> Int {
@@ -119,11 +123,59 @@ proof fn all_coins_make_the_pack(pack: Purchase) {
 }
 
 // A new purchase doesn't change where the earlier coins came from, and none of its own are spent.
-proof fn stays_traced(draws: [Draw], purchases: [Purchase], next: Purchase) {
+pub proof fn stays_traced(draws: [Draw], purchases: [Purchase], next: Purchase) {
   require are_traced(draws, purchases)
 
   claim are_traced(draws, purchases + [next])
   claim every kind: CoinKind { coins_drawn(draws, purchases.size + 1, kind) == 0 }
 
   if not draws.is_empty() { stays_traced(draws[..draws.size - 1], purchases, next) }
+}
+
+// No purchase gives more coins or cash than it had, so nor do all of them together.
+pub proof fn no_more_is_drawn_than_bought(draws: [Draw], purchases: [Purchase]) {
+  require are_traced(draws, purchases)
+
+  claim coins_in(draws, :paid) <= purchases.sum(purchase => purchase.paid_coins)
+  claim coins_in(draws, :bonus) <= purchases.sum(purchase => purchase.bonus_coins)
+  claim cash_in(draws) <= purchases.sum(purchase => purchase.price.units) * millionths_per_cent
+
+  draws_are_within_purchases(draws, purchases)
+  first_purchases_cover_their_draws(draws, purchases, purchases.size)
+}
+
+proof fn first_purchases_cover_their_draws(draws: [Draw], purchases: [Purchase], count: Int) {
+  require are_traced(draws, purchases) and 0 <= count <= purchases.size
+
+  spec first = purchases[..count]
+
+  claim draws.sum(draw => only_if(draw.purchase_number <= count and draw.kind == :paid, draw.coins))
+    <= first.sum(purchase => purchase.paid_coins)
+  claim draws.sum(
+    draw => only_if(draw.purchase_number <= count and draw.kind == :bonus, draw.coins)
+  ) <= first.sum(purchase => purchase.bonus_coins)
+  claim draws.sum(draw => only_if(draw.purchase_number <= count, draw.cash_value.units))
+    <= first.sum(purchase => purchase.price.units) * millionths_per_cent
+
+  draws_are_within_purchases(draws, purchases)
+  if count > 0 {
+    first_purchases_cover_their_draws(draws, purchases, count - 1)
+    pieces_add_up(draws, purchases, count)
+    prove 0 <= coins_drawn(draws, count, :paid) <= purchases[count - 1].paid_coins
+    prove coins_drawn(draws, count, :bonus) <= purchases[count - 1].bonus_coins
+    prove cash_drawn(draws, count) <= purchases[count - 1].cash()
+  }
+}
+
+proof fn draws_are_within_purchases(draws: [Draw], purchases: [Purchase]) {
+  require are_traced(draws, purchases)
+
+  claim every draw in draws { 1 <= draw.purchase_number <= purchases.size }
+  claim every number: Int, kind: CoinKind {
+    coins_drawn(draws, number, kind) <= coins_bought(purchases, number, kind)
+  }
+
+  if not draws.is_empty() {
+    draws_are_within_purchases(draws[..draws.size - 1], purchases)
+  }
 }
