@@ -19,6 +19,7 @@ pub fn round_to_total(exact: [Money], total: Price) -> List<Price> {
   prove rounded.sum(amount => amount.units) * millionths_per_cent
       + exact.sum(amount => loss(amount))
     == exact.sum(amount => amount.units)
+  prove rounded.sum(amount => amount.units) <= total.units
   needed = total.units - rounded.sum(amount => amount.units)
 
   var by_loss = List.filled_by(exact.size, at => at)

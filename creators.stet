@@ -61,6 +61,9 @@ internal fn creators_on(receipts: [Receipt]) -> List<CreatorTotal>? {
     prove coins_sent_to(creator.name, receipts[..at]) + receipt.coins
       <= coins_sent_to(creator.name, receipts)
     prove every each in receipts { each.shares.creator.amount <= each.cash_value }
+    prove receipts[..at].sum(each => only_if(is_sent_to(each, creator.name), each.cash_value.units))
+      <= cash_value_of(receipts[..at])
+    prove cash_value_of(receipts[..at]) + receipt.cash_value.units <= cash_value_of(receipts)
     edit total = by_name.get_or_insert(creator.name, CreatorTotal { name: creator.name })
     total.gifts += 1
     total.coins = try total.coins.checked_add(receipt.coins)

@@ -4,7 +4,7 @@ pub module
 part proofs/history
 
 import json { Json }
-import ./dates { Day }
+import ./dates { Day, are_in_order }
 import ./deals { Settlement, pay_as_one_gift }
 import ./gifts { Gift, Receipt, Terms, Viewer, cash_value_of }
 import ./ledger { are_traced, cash_in, coins_in, no_more_is_drawn_than_bought, stays_traced }
