@@ -65,8 +65,7 @@ proof fn enough_have_lost(losses: [Int], needed: Int) {
   claim 0 <= needed <= losses.size
   claim every at in 0..needed { losses[at] > 0 }
 
-  prove 0 <= losses.sum() <= losses.size * millionths_per_cent
-
+  // The amounts ahead of the last cent can't have lost it all, so the next has lost something.
   if needed > 0 {
     prove losses[..needed - 1].sum() <= (needed - 1) * millionths_per_cent
     prove losses[needed - 1..].sum() > 0

@@ -60,9 +60,6 @@ internal fn creators_on(receipts: [Receipt]) -> List<CreatorTotal>? {
     creator = receipt.shares.creator
     prove coins_sent_to(creator.name, receipts[..at]) + receipt.coins
       <= coins_sent_to(creator.name, receipts)
-    prove every each in receipts { each.shares.creator.amount <= each.cash_value }
-    prove receipts[..at].sum(each => only_if(is_sent_to(each, creator.name), each.cash_value.units))
-      <= cash_value_of(receipts[..at])
     prove cash_value_of(receipts[..at]) + receipt.cash_value.units <= cash_value_of(receipts)
     edit total = by_name.get_or_insert(creator.name, CreatorTotal { name: creator.name })
     total.gifts += 1
@@ -72,8 +69,5 @@ internal fn creators_on(receipts: [Receipt]) -> List<CreatorTotal>? {
   }
 
   totals = by_name.values().sorted_by(total => (-total.gets.units, total.name[..]))
-  prove every total in totals { by_name.get(total.name) == total }
-  prove every name, _ in by_name { totals.any(total => total.name == name) }
-  prove every receipt in receipts { by_name.has(receipt.shares.creator.name) }
   totals
 }

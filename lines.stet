@@ -80,7 +80,6 @@ internal fn lines_for(receipts: [Receipt], spent: Price) -> List<Line> {
   var totals = by_payee.entry_list()
   totals.sort_by(total => (Int(total.key.role), -total.value.units, total.key.name else ""))
   prove every total in totals { by_payee.get(total.key) == total.value }
-  prove every payee, _ in by_payee { totals.any(total => total.key == payee) }
   prove every j in 0..totals.size {
     every i in 0..j { totals[i].key != totals[j].key }
   }
@@ -92,12 +91,6 @@ internal fn lines_for(receipts: [Receipt], spent: Price) -> List<Line> {
     amount: amounts[at],
     exact: totals[at].value,
   })
-
-  prove lines.map(line => line.amount) == amounts
-  prove lines.map(line => line.exact) == totals.map(total => total.value)
-  prove every at, total in totals {
-    total.key == Payee { role: lines[at].role, name: lines[at].name }
-  }
 
   prove every role: Role, name: Name? {
     lines.any(line => line.role == role and line.name == name) == by_payee.has(Payee { role, name })
@@ -127,13 +120,6 @@ fn totals_by_payee(receipts: [Receipt]) -> Map<Payee, Money> {
   totals[Payee { role: :tax }] = 0
   for at, receipt in receipts {
     invariant sum_of(totals) == cash_value_of(receipts[..at])
-    invariant every payee: Payee {
-      totals.has(payee) == needs_line(receipts[..at], payee.role, payee.name)
-    }
-
-    invariant every payee: Payee {
-      total_of(totals, payee) == receipts[..at].sum(each => paid_on(each, payee.role, payee.name))
-    }
 
     add_receipt(edit totals, receipt)
   }

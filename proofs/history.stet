@@ -12,7 +12,6 @@ pub proof fn start_is_in_credit(history: History, receipts: [Receipt], count: In
 
   spec first = receipts[..gift_count(start)]
   start_has_first_receipts(receipts, history.events, history.terms, count)
-  prove can_happen(start)
   totals_agree(first, start, history.terms)
   no_more_is_drawn_than_bought(draws_in(first), purchases_in(start))
   totals_fit(start)
@@ -34,8 +33,6 @@ proof fn start_has_first_receipts(receipts: [Receipt], events: [Event], terms: T
     }
 
     start_has_first_receipts(earlier, before, terms, count)
-    prove before[..count] == events[..count]
-    prove earlier[..gift_count(events[..count])] == receipts[..gift_count(events[..count])]
   }
 }
 
@@ -91,7 +88,6 @@ proof fn totals_fit(events: [Event]) {
 
   if events.last() is some(last) {
     before = events[..events.size - 1]
-    prove can_happen(before) and can_follow(last, before)
     totals_fit(before)
   }
 }

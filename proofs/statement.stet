@@ -19,10 +19,8 @@ proof fn periods_meet(events: [Event], period: Period, next: Period) {
   claim bounds_of(period, events).1 == bounds_of(next, events).0
 
   if period.to is some(last) and next.from is some(first) {
-    time.date_round_trip_from_day(time.epoch_day(last) + 1)
     prove every day: Day { (day <= last) == (day < first) } by {
       time.epoch_day_is_monotonic(day, last)
-      time.epoch_day_is_monotonic(day, first)
     }
   }
 }
