@@ -68,6 +68,5 @@ internal fn creators_on(receipts: [Receipt]) -> List<CreatorTotal>? {
     total.gets += creator.amount
   }
 
-  totals = by_name.values().sorted_by(total => (-total.gets.units, total.name[..]))
-  totals
+  by_name.values().sorted_by(total => (-total.gets.units, total.name[..]))
 }

@@ -31,7 +31,7 @@ Refused is Shown {
   fn text(self) -> Text { "\"events[{@event_index}]\": {@reason}" }
 }
 
-pub spec fn purchases_in(events: [Event]) -> [Purchase] {
+spec fn purchases_in(events: [Event]) -> [Purchase] {
   events.flat_map(event => if event is :purchase(purchase) { [purchase] } else { [] })
 }
 
@@ -39,7 +39,7 @@ spec fn gifts_in(events: [Event]) -> [Gift] {
   events.flat_map(event => if event is :gift(gift) { [gift] } else { [] })
 }
 
-pub spec fn draws_in(receipts: [Receipt]) -> [Draw] { receipts.flat_map(receipt => receipt.draws) }
+spec fn draws_in(receipts: [Receipt]) -> [Draw] { receipts.flat_map(receipt => receipt.draws) }
 
 spec fn settlements_of(receipts: [Receipt], gifts: [Gift], terms: Terms) -> [Settlement] {
   receipt = receipts.last() else return []
@@ -49,7 +49,7 @@ spec fn settlements_of(receipts: [Receipt], gifts: [Gift], terms: Terms) -> [Set
 }
 
 // Whether each gift has its receipt, in order, and there are no others.
-pub spec fn are_receipts_for(receipts: [Receipt], events: [Event], terms: Terms) -> Bool {
+spec fn are_receipts_for(receipts: [Receipt], events: [Event], terms: Terms) -> Bool {
   last = events.last() else return receipts.is_empty()
   before = events[..events.size - 1]
   :gift(gift) = last else return are_receipts_for(receipts, before, terms)
