@@ -43,20 +43,11 @@
 - On a printed receipt or statement, a row whose label is over 80 columns wide isn't lined up with
   the others.
 - Coins don't expire, and there are no refunds.
-- An event may have a date, which is a real day in the years 0001 to 9999. If the first event has
-  one, all must, and otherwise none may. No date is earlier than the one before it.
 - A date of `null` counts as left out, as an agency of `null` does.
 - Only a history's dates are checked. `Viewer.buy` and `Viewer.send` take no notice of a date.
-- A period includes its first and last days, and either may be left out. Its first day can't be
-  after its last.
-- A period with a first or last day is refused for undated events. A history with no events has a
-  statement for any period.
-- A statement is refused if a count on it would pass 2^63 - 1: Bought's or Spent's coins of one
-  kind, or one creator's coins. Totals that it doesn't show may be any size.
-- Opening's and Closing's cash is all that I'd paid by then, less my gifts' cash value, to the
-  nearest cent with a half going up. Spent's cash is Opening plus Bought minus Closing.
-- A line's Amount is its Exact rounded down. The cents still needed to reach Spent then go, one each,
-  to the lines that lost most, and on a tie to the earlier line.
+- A history with no events has a statement for any period.
+- The counts that can make a statement too large are Bought's or Spent's coins of one kind, and one
+  creator's coins. Totals that it doesn't show may be any size.
 - A statement has a line for each creator, co-host, agency and store on the period's receipts, even
   if it got nothing, and always one each for App and Tax. A store's line is its fees.
 - The same name in the same role is one line, across deals and packs. Names match only if they're

@@ -1,8 +1,8 @@
 # Where a Video Gift Goes
 
 A library that traces a viewer's virtual gift back to the coins that they bought, and forward
-through tax, the store, the app, an agency and any co-hosts to the creator. A small command drives
-it.
+through tax, the store, the app, an agency and any co-hosts to the creator. It gives a receipt for
+each gift, or a statement for any period. A small command drives it.
 
 ## The command
 
@@ -27,7 +27,7 @@ prints
     Cash value         17.00
 
 With no file it reads standard input, and `--json` prints the receipts as JSON. It exits with 1 if
-the history is refused, 2 for a wrong option or a file that it can't read, and 3 if the receipts
+the history is refused, 2 for a wrong option or a file that it can't read, and 3 if the output
 can't all be written.
 
 All the amounts on a printed receipt have the same number of places: the fewest, from two to six,
@@ -41,6 +41,7 @@ characters.
 |-|-|-|
 | terms | `spending_order` | `pack_by_pack` (a pack's paid coins, then its bonus coins), `paid_first` or `bonus_first`. Coins of one kind always go oldest first. |
 | | `app_percent` | The app's share of what's left after tax and the store's fee. |
+| any event | `date` | Optional: a real day in the years 0001 to 9999, as YYYY-MM-DD. If the first event has one, all must, and otherwise none may. None is earlier than the one before it. |
 | purchase | `store` | Where the coins came from. The other fields are 0 if they're left out. |
 | | `price`, `paid_coins` | What the viewer paid, including tax, and the coins that it bought. |
 | | `bonus_coins` | Free coins. A reward has only these. |
@@ -49,6 +50,40 @@ characters.
 | | `to.creator` | Who gets what's left at the end. |
 | | `to.agency` | Optional: a `name`, and a `percent` of what the app leaves. |
 | | `to.cohosts` | Optional: each has a `name`, and a `percent` of what the agency leaves. |
+
+## Statements
+
+    tmp/gift-trace --statement --from 2026-12-01 --to 2026-12-31 examples/winter.json
+
+totals the receipts of the gifts from the first of those days to the last, and prints
+
+    Statement, 2026-12-01 to 2026-12-31: creators get 0.14 of the 0.56 spent
+
+    Balance  Paid coins  Bonus coins  Cash
+    Opening          69            5  0.98
+    Bought            0            0  0.00
+    Spent            39            0  0.56
+    Closing          30            5  0.42
+
+    Creator  Gifts  Coins  Cash value      Gets  Percent
+    Leo          1     30    0.424286  0.097714    23.0%
+    Mia          1      9    0.127285  0.036643    28.8%
+
+    Paid to       Amount     Exact
+    Creator: Leo    0.10  0.097714
+    Creator: Mia    0.04  0.036643
+    Co-host: Mia    0.02  0.024429
+    App             0.16  0.158785
+    Store: Web      0.14  0.139286
+    Tax             0.10  0.094714
+
+Either day may be left out, and `--json` prints the statement as JSON. Opening is what the viewer
+held before the period, and Closing what they hold after it. A line's Exact is its total on the
+receipts, and its Amount is in whole cents.
+
+The command exits with 2 for a bad date in an option, `--from` later than `--to`, or either without
+`--statement`. It exits with 1 if either is given for undated events, if a count on the statement
+would pass 2^63 - 1, or if any event is refused, even one outside the period.
 
 ## The library
 
@@ -74,6 +109,10 @@ test "Mia gets 0.35 of a gift of 100 coins" {
 A price is a `Price`, with two places, and an amount on a receipt is `Money`, with six. Both are in
 [money.stet](money.stet).
 
+For a statement, call `Statement.of(history, Period { from, to })`, or leave the period out. It's in
+[statement.stet](statement.stet), and `Period` is in [dates.stet](dates.stet). Print it with
+`report.statement_text` or `json.encode`.
+
 ## Rounding
 
 A coin is worth about a cent, so receipts are kept in millionths. The library rounds running totals,
@@ -91,10 +130,16 @@ its paid coins share those amounts. Each pack has three totals:
 The other shares come from the viewer's total for each deal, which is a set of recipients and
 percents.
 
+On a statement, Opening's and Closing's cash is all that the viewer had paid by then, less their
+gifts' cash value, to the nearest cent with a half going up. Spent's cash is Opening plus Bought
+minus Closing. Each line's Exact is rounded down, and the cents still needed to reach Spent go, one
+each, to the lines that lost most. On a tie, the earlier line wins.
+
 ## What's proved
 
-The claims are on `Viewer.buy`, `Viewer.send`, `History.receipts` and the types that they use. They
-speak of all that a viewer has bought and sent, through records that exist only in proofs.
+The claims are on `Viewer.buy`, `Viewer.send`, `History.receipts`, `Statement.of` and the types that
+they use. They speak of all that a viewer has bought and sent, through records that exist only in
+proofs.
 
 **Rounding can't eat a share**
 - Take a gift's exact value to be its paid coins' equal parts of their packs' own price, tax and
@@ -132,8 +177,23 @@ speak of all that a viewer has bought and sent, through records that exist only 
 **Histories**
 - A history gets one receipt for each gift, in order. Each follows the history's terms and the rules
   above, and spends only coins that were bought before it.
-- It's refused just when a gift can't be afforded or a purchase is too large to count, and the
-  refusal has the index of the first such event.
+- It's refused just when a gift can't be afforded, a purchase is too large to count or a date is
+  missing, unexpected or out of order. The refusal has the index of the first such event.
+
+**Statements**
+- The lines' Amounts add up to Spent's cash exactly, and each is less than a cent from its Exact.
+- The app, tax and each name in each role on the period's receipts have one line, and there are no
+  others. Its Exact is all that those receipts pay it, with none missed or counted twice.
+- Each creator on those receipts has one total, of just their own gifts' count, coins and cash
+  value, and what they got as creator.
+- Opening and Closing are what was bought, less what was spent, before the period and by its end,
+  with the cash rounded as above. Bought is the period's purchases. Spent's cash is less than a cent
+  from the cash value of the period's receipts.
+- Opening plus Bought minus Spent is Closing, for both kinds of coin and for cash. None can be
+  negative.
+- One period's Closing is the Opening of the period that starts next day.
+- A statement is refused just when its history is, when undated events are given a first or last
+  day, or when a count on it would pass 2^63 - 1.
 
 **Overflow**
 - In the library and the command, no arithmetic overflows and no index or value is out of range,
@@ -144,19 +204,27 @@ speak of all that a viewer has bought and sent, through records that exist only 
 - The bound on a share is for each receipt, so over many receipts the millionths can add up. That
   only matters if each share is worth just a few of them. With 10,000 coins for 0.01, an app on 50%
   gets all of each viewer's first coin.
-- The proofs start from a history that has been read, and end at the receipts, before those are printed.
+- Each statement rounds its own lines. So over many periods one line's Amounts can drift from its
+  Exacts, by less than a cent for each. The Exacts and Spent still add up across periods.
+- The proofs start from a history that has been read, and end at the receipts or the statement,
+  before those are printed. They take the standard library's claims as given.
 - They cover calls that return. Running out of memory isn't ruled out, nor is a panic inside the
   standard library, or the two in report.stet, for a percent or a table that can't be worked out.
 
 ## What's only tested
 
-- Reading a history, printing receipts as text or JSON, the messages and the exit codes. Generated
-  receipts are read back, to check that each amount is printed exactly, in the fewest places.
+- Reading a history, printing receipts and statements as text or JSON, the messages and the exit
+  codes. Generated receipts are read back, to check that each amount is printed exactly, in the
+  fewest places.
 - That a receipt has a single draw for the coins of one kind from one purchase. Generated histories
   are compared with a model that follows each coin by itself, which also checks the amounts again.
+- The order of a statement's lines and creators, and which lines get the odd cents. Generated
+  statements are compared with a slow model. The headline's sum and the percents have examples.
+- That dates change no receipt.
 - That another project can add the library and use each of its public modules.
 - A long history, through the built program. By hand, a million purchases and a million gifts take
-  about 5 seconds and 1.5 GB of memory, or 2.3 GB with `--json`.
+  about 3 seconds and 1 GB of memory, or 2 GB with `--json`. Their statement, with a million
+  creators, takes about as long, and 1 GB in either form.
 
 ## What's checked at run time
 

@@ -3,6 +3,7 @@ import gifts { Receipt }
 import server/scenarios { CommandResult, run_command }
 
 const galaxy: Str = embed "../../examples/galaxy.json"
+const winter: Str = embed "../../examples/winter.json"
 
 fn with_tool(scene: fn()) {
   scenarios.run(main, autostart: false, files: [("galaxy.json", galaxy)], scene)
@@ -381,29 +382,6 @@ test "a statement is printed instead of the receipts" with scenarios {
   })
 }
 
-fn dated_rose(date: Str, coins: Int, to: Str = `"creator": "Mia"`) -> Text {
-  `{"type": "gift", "name": "Rose", "coins": `
-    + "{coins}"
-    + `, "to": {`
-    + to
-    + "}"
-    + date_field(date)
-    + "}"
-}
-
-fn winter() -> Text {
-  events: List<Text> = [
-    `{"type": "purchase", "date": "2026-11-30", "store": "Web", "price": 0.99, "paid_coins": 70,`
-      + `"bonus_coins": 5, "tax_percent": 20, "store_fee_percent": 30}`,
-    dated_rose("2026-11-30", 1),
-    dated_rose("2026-12-01", 30, `"creator": "Leo", "cohosts": [{"name": "Mia", "percent": 20}]`),
-    dated_rose("2026-12-31", 9),
-    dated_rose("2027-01-01", 35),
-  ]
-
-  history_of(events.join(", "))
-}
-
 test "the options give a statement's first and last days" with scenarios {
   (options, headline) = each(
     (
@@ -419,7 +397,7 @@ test "the options give a statement's first and last days" with scenarios {
   )
 
   with_tool(() => {
-    expect run_command("--statement {options}", input: winter()).stdout.lines()[0]
+    expect run_command("--statement {options}", input: winter).stdout.lines()[0]
       == "Statement, {headline} spent"
   })
 }
@@ -436,9 +414,9 @@ test "a statement can be printed as JSON" with scenarios {
     + `{"role":"store","name":"Web","amount":0.00,"exact":0.003571},`
     + `{"role":"tax","amount":0.00,"exact":0.002429}]}`
   with_tool(() => {
-    expect run_command("--statement --json --to 2026-11-30", input: winter())
+    expect run_command("--statement --json --to 2026-11-30", input: winter)
       == CommandResult { stdout: "{json.pretty(expected)}\n" }
-    expect run_command("--statement --json --from 2027-01-01", input: winter()).stdout
+    expect run_command("--statement --json --from 2027-01-01", input: winter).stdout
       .starts_with("\{\n  \"from\": \"2027-01-01\",\n  \"opening\": ")
   })
 }
@@ -466,6 +444,12 @@ test "a first or last day is refused for undated events" with scenarios {
     expect run_command("--statement {option} 2026-12-01 galaxy.json")
       == CommandResult { exit_code: 1, stderr: "gift-trace: {message}\n" }
   })
+}
+
+fn dated_rose(date: Str, coins: Int) -> Text {
+  `{"type": "gift", "name": "Rose", "to": {"creator": "Mia"}, "coins": `
+    + "{coins}{date_field(date)}"
+    + "}"
 }
 
 test "an event that's refused after the period refuses the statement" with scenarios {
