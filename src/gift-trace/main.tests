@@ -477,3 +477,10 @@ test "a statement whose coins can't be counted is refused, but its receipts aren
     expect_refused(events, "the statement would have more coins than can be counted", "--statement")
   })
 }
+
+test "a date of null counts as left out" with scenarios {
+  with_tool(() => {
+    expect run_command("", input: galaxy.replace(`"gift", `, `"gift", "date": null, `))
+      == run_command("galaxy.json")
+  })
+}
