@@ -131,12 +131,12 @@ pub fn Statement.of(history: History, period: Period = Period {}) -> Statement
   proof dates_split_events(events, period)
   proof start_is_in_credit(history, receipts, start)
   proof start_is_in_credit(history, receipts, end)
-  within = receipts[first_receipt..end_receipt]
 
-  prove cash_value_of(receipts[..end_receipt])
-    == cash_value_of(receipts[..first_receipt]) + cash_value_of(within)
-  prove cents_paid_in(events[..end])
-    == cents_paid_in(events[..start]) + cents_paid_in(events[start..end])
+  // The totals by the period's end are those before it, plus its own.
+  proof event_totals_split(events, start, end)
+  proof receipt_totals_split(receipts, first_receipt, end_receipt)
+
+  within = receipts[first_receipt..end_receipt]
   opening = held_after(events[..start], receipts[..first_receipt])
   closing = held_after(events[..end], receipts[..end_receipt])
   bought = bought_in(events[start..end]) else fail NoStatement.count_too_large
