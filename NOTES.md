@@ -1,5 +1,13 @@
 # Notes
 
+## Open questions
+- What if a flat fee is more than the price leaves after tax and the percent fee, as 0.30 is on a
+  price of 0.25, or on a reward? The whole fee can't then come out of what I paid without breaking
+  rule 4, and charging only a part of it would break rule 5. So that purchase is refused.
+- Does rule 11 also cover a statement's whole cents? It's taken to be about the receipts and the
+  Exacts. Each statement rounds its own lines, so over several periods a store's Amounts can come to
+  more or less than its fees, by under a cent for each period, as they can with a percent fee.
+
 ## Rules that must always hold
 1. My coins are spent in the stated order, and none is spent twice.
 2. A gift takes exactly its coins. If I don't have enough, it takes nothing.
@@ -18,19 +26,26 @@
    negative.
 10. One period's Closing is the Opening of the period that starts next day, so no cent is lost
     however I divide my history.
+11. A purchase's flat fee is never charged twice, however many gifts or periods its coins are spread
+    over.
 
 ## Other rules
 - A free coin earns nobody anything.
 - The history and the terms state the order together. Purchases are spent in the order that they're
   given, and the app's terms may put all paid coins, or all bonus coins, first.
 - Each percent is of what's left at that point, in the order tax, store, app, agency, co-hosts. The
-  price includes tax, so the store's fee is on the price without it.
-- All amounts are in one currency. A price with more than two decimal places is refused.
+  price includes tax, so the store's percent is of the price without it.
+- A pack's fee is its percent fee, rounded to the cent, plus its own flat fee. The flat fee comes
+  out of the price and doesn't change the tax. Paid coins share the whole fee, and bonus coins bear
+  none.
+- A fee may take all that tax leaves of the price, and then the pack's coins earn nobody anything.
+- All amounts are in one currency. A price or a flat fee with more than two decimal places is
+  refused.
 - A name has from 1 to 200 Unicode code points. Any other is refused, and the message names the
   field.
 - A percent is from 0 to 100, with up to four decimal places. A gift's co-hosts can't have more than
   100 between them.
-- A price or a percent may also be written as a JSON string, such as "4.99".
+- A price, a flat fee or a percent may also be written as a JSON string, such as "4.99".
 - A price needs paid coins, and paid coins need a price. A gift costs at least one coin.
 - A history with an unknown field, or an event that's refused, prints no receipts at all, and no
   statement for any period. The message names the event by its index, counting from 0.
