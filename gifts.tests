@@ -160,6 +160,37 @@ test "a pack's coins share the tax and fee that were charged in whole cents" {
   expect (first.tax + rest.tax, first.store_fees + rest.store_fees) == (0.17, 0.25)
 }
 
+const web_pack = Purchase {
+  store: "Web",
+  price: 0.99,
+  paid_coins: 70,
+  store_fee_percent: 2.9,
+  store_fee_flat: 0.30,
+}
+
+test "a pack's paid coins share its flat fee, and its bonus coins bear none" {
+  var viewer = Viewer.new()
+  viewer.buy(Purchase { ..web_pack, bonus_coins: 5 })
+  expect amounts(viewer.send(gift_to("Mia", 1), terms))
+    == [0.014143, 0, 0.004714, 0.004715, 0.004714]
+  expect amounts(viewer.send(gift_to("Mia", 69), terms))
+    == [0.975857, 0, 0.325286, 0.325285, 0.325286]
+  expect amounts(viewer.send(gift_to("Mia", 5), terms)) == [0, 0, 0, 0, 0]
+}
+
+test "a flat fee changes neither the cash value nor the tax" {
+  var viewer = Viewer.new()
+  viewer.buy(Purchase { ..web_pack, price: 12, paid_coins: 1000, tax_percent: 20 })
+  expect amounts(viewer.send(gift_to("Mia", 1000), terms)) == [12, 2, 0.59, 4.705, 4.705]
+}
+
+test "a flat fee can take all that tax and the percent fee leave" {
+  var viewer = Viewer.new()
+  viewer.buy(Purchase { ..web_pack, price: 12, tax_percent: 20, store_fee_flat: 9.71 })
+  expect amounts(viewer.send(gift_to("Mia", 1), terms)) == [0.171429, 0.028572, 0.142857, 0, 0]
+  expect amounts(viewer.send(gift_to("Mia", 69), terms)) == [11.828571, 1.971428, 9.857143, 0, 0]
+}
+
 test "three coins for 1.00 differ by a millionth" {
   var viewer = Viewer.new()
   viewer.buy(Purchase { store: "Web", price: 1, paid_coins: 3 })

@@ -18,10 +18,14 @@ pub data Purchase {
   bonus_coins: Coins = 0,
   tax_percent: Percent = 0,        // Of the price without tax.
   store_fee_percent: Percent = 0,  // Of the price without tax.
+  store_fee_flat: Price = 0,       // Comes out of the price, as the percent fee does.
   date: Day? = none,
 }
   where price == 0 or paid_coins > 0, "a purchase with a price needs paid_coins",
-    price > 0 or paid_coins == 0, "paid_coins need a price, and free coins are bonus_coins"
+    price > 0 or paid_coins == 0, "paid_coins need a price, and free coins are bonus_coins",
+    store_fee_flat == 0
+      or store_fee_flat <= left_after_percents(price, tax_percent, store_fee_percent),
+    "store_fee_flat is more than the price leaves after tax and the percent fee"
 
 pub spec fn Purchase.coins_of(self, kind: CoinKind) -> Int {
   if kind == :paid { @paid_coins } else { @bonus_coins }
@@ -33,7 +37,7 @@ pub spec fn Purchase.tax_cents(self) -> Int {
 }
 
 pub spec fn Purchase.fee_cents(self) -> Int {
-  nearest(@price.units - @tax_cents(), @store_fee_percent.units, whole)
+  nearest(@price.units - @tax_cents(), @store_fee_percent.units, whole) + @store_fee_flat.units
 }
 
 // The pack's whole price, in millionths.
@@ -181,10 +185,19 @@ fn Lot.value_of_first(self, coins: Coins) -> Money {
 // Tax and the fee were charged in whole cents, so the coins share those amounts and not the
 // percents. The tax is a part of the price, and the fee is a part of the price without tax.
 fn Purchase.tax_and_fee_ratios(self) -> (Fraction, Fraction) {
-  tax = tax_within_price(@tax_percent).of_price(@price)
-  without_tax = @price - tax
-  fee = Fraction.percent(@store_fee_percent).of_price(without_tax)
-  (Fraction.ratio(tax, @price), Fraction.ratio(fee, without_tax))
+  (tax, percent_fee) = tax_and_percent_fee(@price, @tax_percent, @store_fee_percent)
+  (Fraction.ratio(tax, @price), Fraction.ratio(percent_fee + @store_fee_flat, @price - tax))
+}
+
+fn tax_and_percent_fee(price: Price, tax_percent: Percent, fee_percent: Percent) -> (Price, Price) {
+  tax = tax_within_price(tax_percent).of_price(price)
+  (tax, Fraction.percent(fee_percent).of_price(price - tax))
+}
+
+// The most that a flat fee can be. Any more would leave the app and the creator less than nothing.
+fn left_after_percents(price: Price, tax_percent: Percent, fee_percent: Percent) -> Price {
+  (tax, percent_fee) = tax_and_percent_fee(price, tax_percent, fee_percent)
+  price - tax - percent_fee
 }
 
 // A price includes its tax, so a tax of 20% is 20/120 of it.

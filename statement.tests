@@ -1,4 +1,4 @@
-import ./cases { gift, history_of, pack, period, reward, thirds, winter }
+import ./cases { day, gift, history_of, pack, period, reward, thirds, winter }
 import ./gifts { Gift }
 import ./packs { Purchase }
 import ./sharing { Partner, Recipients }
@@ -155,6 +155,30 @@ test "one name has one line in each of its roles, across deals and packs" {
 
   expect Statement.of(history).amounts()
     == "Mia 67.50, Mia 10.50, Mia 10.00, app 88.00, Mia 24.00, tax 0.00"
+}
+
+test "each purchase has its own flat fee, which its coins bear in the period that they're sent" {
+  date = day("2026-11-30")
+  purchase = Purchase { store: "Web", price: 5, paid_coins: 500, store_fee_flat: 0.30, date }
+  history = history_of([
+    :purchase(purchase),
+    :purchase(purchase),
+    gift("2026-11-30", "Mia", 600),
+    gift("2026-12-01", "Mia", 400),
+  ])
+
+  fees = history.receipts().map(receipt => receipt.draws.map(draw => draw.store_fee))
+  expect fees == [[0.30, 0.06], [0.24]]
+
+  november = Statement.of(history, period("", "2026-11-30"))
+  expect november.spent.cash == 6 and november.amounts() == "Mia 2.82, app 2.82, Web 0.36, tax 0.00"
+
+  december = Statement.of(history, period("2026-12-01", ""))
+  expect december.spent.cash == 4 and december.amounts() == "Mia 1.88, app 1.88, Web 0.24, tax 0.00"
+
+  whole = Statement.of(history)
+  expect (whole.bought.cash, whole.spent.cash) == (10, 10)
+  expect whole.amounts() == "Mia 4.70, app 4.70, Web 0.60, tax 0.00"
 }
 
 test "a creator's total leaves out what they got as a co-host" {
