@@ -12,7 +12,8 @@ type SomeCoins = Int where 1 <= it <= 20
 type Cents = Int where 1 <= it <= 2000
 type Rate = Int where 0 <= it <= 100
 
-data Pack { cents: Cents, paid: Few, bonus: Few, tax: Rate, fee: Rate }
+// `flat` places the flat fee between nothing and all that the price has left to cover it.
+data Pack { cents: Cents, paid: Few, bonus: Few, tax: Rate, fee: Rate, flat: Rate }
 
 // There are only a few deals, so that the same one comes up again.
 table Deal | creator: Str | app: Rate | agency: Rate | cohosts: [Int] {
@@ -34,10 +35,21 @@ fn rounded(amount: Int, part: Int, out_of: Int) -> Int {
   amount * part / out_of + if amount * part % out_of * 2 >= out_of { 1 } else { 0 }
 }
 
-// The cents of tax and fee that were charged on a whole pack.
-fn charged(pack: Pack) -> (Int, Int) {
+// The cents of tax and fee that a pack's percents come to.
+fn charged_by_percent(pack: Pack) -> (Int, Int) {
   tax = rounded(pack.cents, pack.tax, 100 + pack.tax)
   (tax, rounded(pack.cents - tax, pack.fee, 100))
+}
+
+fn flat_cents(pack: Pack) -> Int {
+  (tax, fee) = charged_by_percent(pack)
+  if pack.paid == 0 { 0 } else { (pack.cents - tax - fee) * pack.flat / 100 }
+}
+
+// The cents of tax and fee that were charged on a whole pack.
+fn charged(pack: Pack) -> (Int, Int) {
+  (tax, fee) = charged_by_percent(pack)
+  (tax, fee + flat_cents(pack))
 }
 
 // The cash, tax and fee of a pack's first coins, in millionths.
@@ -84,6 +96,7 @@ fn purchase_of(pack: Pack, number: Int) -> Purchase {
     bonus_coins: pack.bonus,
     tax_percent: Percent(pack.tax),
     store_fee_percent: Percent(pack.fee),
+    store_fee_flat: Price.units(flat_cents(pack)),
   }
 }
 

@@ -21,12 +21,21 @@ type Rate = Int where 0 <= it <= 100
 // Every role draws on the same few names, so that they meet.
 type Person = mia | leo | ana
 
-data Pack { store: Person, cents: Cents, paid: Few, bonus: Few, tax: Rate, fee: Rate }
+// `flat` places the flat fee between nothing and all that the price has left to cover it.
+data Pack { store: Person, cents: Cents, paid: Few, bonus: Few, tax: Rate, fee: Rate, flat: Rate }
 data Sending { coins: Few, creator: Person, agency: Person?, cohosts: (Person?, Person?) }
 type Step = buy(Pack) | send(Sending) | next_day
 
 fn day(number: Int) -> Day {
   Day(time.Date.of(2026, 12, 28)?.plus_days(number) else panic("that's a date"))
+}
+
+// The cents of tax, percent fee and flat fee that were charged on a whole pack.
+fn charged(pack: Pack) -> (Int, Int, Int) {
+  if pack.paid == 0 { return (0, 0, 0) }
+  tax = (2 * pack.cents * pack.tax + 100 + pack.tax) / (2 * (100 + pack.tax))
+  fee = ((pack.cents - tax) * pack.fee + 50) / 100
+  (tax, fee, (pack.cents - tax - fee) * pack.flat / 100)
 }
 
 // A gift is cut down to the coins that are held, so that the history isn't refused.
@@ -44,6 +53,7 @@ fn history_of(steps: [Step], spending_order: SpendingOrder, app: Rate) -> Histor
           bonus_coins: pack.bonus,
           tax_percent: Percent(pack.tax),
           store_fee_percent: Percent(pack.fee),
+          store_fee_flat: Price.units(charged(pack).2),
           date: day(today),
         }))
       }
@@ -216,4 +226,29 @@ test "a statement for each day accounts for every cent that one for all of them 
   whole = Statement.of(history)
   expect held == whole.closing
   expect paid_out + held.cash.units == whole.bought.cash.units
+}
+
+test "however many gifts and days its coins are spread over, a pack's fee is charged once" (
+  steps: List<Step>,
+  order: SpendingOrder,
+) {
+  // Enough gifts are added to spend every coin, each on a day of its own.
+  var all_steps = copy steps, fees = 0
+  for step in steps {
+    :buy(pack) = step else continue
+    (_, percent_fee, flat_fee) = charged(pack)
+    fees += (percent_fee + flat_fee) * 10_000
+    sending = Sending { coins: 12, creator: :mia, agency: none, cohosts: (none, none) }
+    all_steps.extend([:next_day, :send(sending), :next_day, :send(sending)])
+  }
+
+  history = history_of(all_steps, order, 50)
+  var to_stores = 0
+  for number in 1..=all_steps.count(step => step is :next_day) + 1 {
+    lines = Statement.of(history, Period { from: day(number), to: day(number) }).lines
+    to_stores += lines.filter(line => line.role == :store).sum(line => line.exact.units)
+    expect to_stores <= fees
+  }
+
+  expect to_stores == fees
 }
