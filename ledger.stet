@@ -116,6 +116,29 @@ pub proof fn pieces_add_up(draws: [Draw], purchases: [Purchase], number: Int) {
   if not draws.is_empty() { pieces_add_up(draws[..draws.size - 1], purchases, number) }
 }
 
+// At no point have a pack's draws together borne more than its fee, so a flat fee is never charged
+// twice.
+pub proof fn fee_is_charged_at_most_once(draws: [Draw], purchases: [Purchase], number: Int) {
+  require are_traced(draws, purchases) and 1 <= number <= purchases.size
+
+  claim fee_drawn(draws, number) <= purchases[number - 1].fee_cents() * millionths_per_cent
+
+  pieces_add_up(draws, purchases, number)
+  draws_are_within_purchases(draws, purchases)
+  some_coins_bear_no_more_than_all(purchases[number - 1], coins_drawn(draws, number, :paid))
+}
+
+proof fn some_coins_bear_no_more_than_all(pack: Purchase, coins: Int) {
+  require 0 <= coins <= pack.paid_coins
+
+  claim pack.fee_of_first(coins, :paid) <= pack.fee_cents() * millionths_per_cent
+
+  (cash, tax) = (pack.cash_of_first(coins, :paid), pack.tax_of_first(coins, :paid))
+  prove 0 <= cash <= pack.cash()
+  prove 0 <= pack.tax_cents() <= pack.price.units
+  prove 0 <= cash - tax <= (pack.price.units - pack.tax_cents()) * millionths_per_cent
+}
+
 proof fn all_coins_make_the_pack(pack: Purchase) {
   claim pack.cash_of_first(pack.paid_coins, :paid) == pack.price.units * millionths_per_cent
   claim pack.tax_of_first(pack.paid_coins, :paid) == pack.tax_cents() * millionths_per_cent

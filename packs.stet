@@ -196,6 +196,11 @@ fn tax_and_percent_fee(price: Price, tax_percent: Percent, fee_percent: Percent)
 
 // The most that a flat fee can be. Any more would leave the app and the creator less than nothing.
 fn left_after_percents(price: Price, tax_percent: Percent, fee_percent: Percent) -> Price {
+  spec without_tax =
+    price.units - nearest(price.units, tax_percent.units, whole + tax_percent.units)
+
+  claim result.units == without_tax - nearest(without_tax, fee_percent.units, whole)
+
   (tax, percent_fee) = tax_and_percent_fee(price, tax_percent, fee_percent)
   price - tax - percent_fee
 }
