@@ -1,6 +1,6 @@
 #!/bin/sh
 # Runs a long history through the built program, and checks that the printed shares add up to
-# every millionth that was paid.
+# every millionth that was paid, and the store's fees to just what it charged.
 set -eu
 
 work=$(mktemp -d)
@@ -15,7 +15,8 @@ awk -v packs="$packs" 'BEGIN {
   print "{\"terms\": {\"spending_order\": \"bonus_first\", \"app_percent\": 47.5}, \"events\": ["
   for (i = 0; i < packs; i++) {
     printf "{\"type\": \"purchase\", \"store\": \"Store\", \"price\": 0.99, \"paid_coins\": 70, "
-    printf "\"bonus_coins\": 7, \"tax_percent\": 8.875, \"store_fee_percent\": %d},\n", i % 31
+    printf "\"bonus_coins\": 7, \"tax_percent\": 8.875, \"store_fee_percent\": %d, ", i % 31
+    printf "\"store_fee_flat\": 0.%d0},\n", i % 4
   }
   for (i = 0; i < packs; i++) {
     printf "{\"type\": \"gift\", \"name\": \"Rose\", \"coins\": 40, \"to\": {\"creator\": "
@@ -29,14 +30,29 @@ awk -v packs="$packs" 'BEGIN {
 
 "$PROGRAM" history.json > receipts
 
-# An amount has from two to six places.
-millionths=$(awk '/^(Tax|Store fees|App|Agency:|Co-host:|Creator:) / {
-  gsub(/,/, "", $NF)
-  split($NF, digits, ".")
-  total += digits[1] * 1000000 + substr(digits[2] "0000", 1, 6)
-} END { printf "%.0f", total }' receipts)
+# Adds up the rows with these labels, in millionths. An amount has from two to six places.
+total_of() {
+  awk -v labels="^($1) " '$0 ~ labels {
+    gsub(/,/, "", $NF)
+    split($NF, digits, ".")
+    total += digits[1] * 1000000 + substr(digits[2] "0000", 1, 6)
+  } END { printf "%.0f", total }' receipts
+}
 
+millionths=$(total_of 'Tax|Store fees|App|Agency:|Co-host:|Creator:')
 if [ "$millionths" != $((packs * 990000)) ]; then
   echo "the shares add up to $millionths millionths, but $((packs * 990000)) were paid"
+  exit 1
+fi
+
+# Tax leaves 91 cents of each price.
+charged=$(awk -v packs="$packs" 'BEGIN {
+  for (i = 0; i < packs; i++) cents += int((91 * (i % 31) + 50) / 100) + i % 4 * 10
+  printf "%.0f", cents * 10000
+}')
+
+fees=$(total_of 'Store fees')
+if [ "$fees" != "$charged" ]; then
+  echo "the store's fees add up to $fees millionths, but it charged $charged"
   exit 1
 fi

@@ -46,6 +46,12 @@ test "an app can trace a gift" {
   expect viewer.send(gift, terms).shares.creator.amount == 0.35
 }
 
+test "an app can give a flat fee" {
+  var viewer = Viewer.new()
+  viewer.buy(Purchase { ..pack, store_fee_flat: 0.50 })
+  expect viewer.send(gift, terms).store_fees == 0.40
+}
+
 test "an app can print a history's receipts, or why it was refused" {
   receipts = History { terms, events: [:purchase(pack), :gift(gift)] }.receipts()
   expect report.text(receipts[0]).starts_with("Confetti, 100 coins: Mia gets 0.35 of the 1.00 paid")
