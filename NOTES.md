@@ -7,6 +7,8 @@
 - Does rule 11 also cover a statement's whole cents? It's taken to be about the receipts and the
   Exacts. Each statement rounds its own lines, so over several periods a store's Amounts can come to
   more or less than its fees, by under a cent for each period, as they can with a percent fee.
+  If 2 coins cost 0.02 with a flat fee of 0.01 and are sent on two days, each day's statement gives
+  the store an Exact of 0.005 and an Amount of 0.01.
 
 ## Rules that must always hold
 1. My coins are spent in the stated order, and none is spent twice.

@@ -46,6 +46,7 @@ characters.
 | | `price`, `paid_coins` | What the viewer paid, including tax, and the coins that it bought. |
 | | `bonus_coins` | Free coins. A reward has only these. |
 | | `tax_percent`, `store_fee_percent` | Each is of the price without tax. |
+| | `store_fee_flat` | An amount that the store keeps as well as its percent, written as a price is. It comes out of the price and doesn't change the tax. A purchase is refused if this is more than the price leaves after tax and the percent fee. |
 | gift | `name`, `coins` | The gift and what it cost. |
 | | `to.creator` | Who gets what's left at the end. |
 | | `to.agency` | Optional: a `name`, and a `percent` of what the app leaves. |
@@ -120,8 +121,9 @@ to the nearest millionth with a half going up, and a receipt shows what each tot
 equal gifts may have slightly different receipts: three coins that cost 1.00 are worth 0.333333,
 0.333334 and 0.333333.
 
-A pack's tax and fee were charged in whole cents, so they're first rounded to the nearest cent, and
-its paid coins share those amounts. Each pack has three totals:
+A pack's tax and percent fee were charged in whole cents, so they're first rounded to the nearest
+cent. The pack's fee is that percent fee plus any flat fee, and its paid coins share the tax and the
+whole fee. Each pack has three totals:
 - Its cash so far is its price, in the ratio of the paid coins spent to all its paid coins.
 - Of that cash, the tax is in the ratio of the pack's tax to its price.
 - Of what that leaves, the fee is in the ratio of the pack's fee to its price without tax. If tax
@@ -159,6 +161,8 @@ proofs.
 - Bonus coins have no cash value.
 - However a pack's coins are split among gifts, their cash, tax and fee add up to those of one gift.
   Once its paid coins are all spent, they have added up to exactly its price, tax and fee.
+- A pack's fee is its percent fee plus its own flat fee, and its draws together never bear more than
+  that. So a flat fee is never charged twice.
 
 **Shares**
 - Tax, store fees and the shares add up to the gift's cash value exactly. None can be negative.
@@ -205,7 +209,8 @@ proofs.
   only matters if each share is worth just a few of them. With 10,000 coins for 0.01, an app on 50%
   gets all of each viewer's first coin.
 - Each statement rounds its own lines. So over many periods one line's Amounts can drift from its
-  Exacts, by less than a cent for each. The Exacts and Spent still add up across periods.
+  Exacts, by less than a cent for each. The Exacts and Spent still add up across periods. So
+  it's the store's Exacts, and not its Amounts, that come to just its fees.
 - The proofs start from a history that has been read, and end at the receipts or the statement,
   before those are printed. They take the standard library's claims as given.
 - They cover calls that return. Running out of memory isn't ruled out, nor is a panic inside the
@@ -221,6 +226,9 @@ proofs.
 - The order of a statement's lines and creators, and which lines get the odd cents. Generated
   statements are compared with a slow model. The headline's sum and the percents have examples.
 - That dates change no receipt.
+- That a flat fee is refused just when the price can't cover it. What the price leaves for it is
+  proved.
+- That the stores' Exacts on a statement for each day add up to the fees of the packs spent.
 - That another project can add the library and use each of its public modules.
 - A long history, through the built program. By hand, a million purchases and a million gifts take
   about 3 seconds and 1 GB of memory, or 2 GB with `--json`. Their statement, with a million
@@ -228,5 +236,6 @@ proofs.
 
 ## What's checked at run time
 
-Ranges, such as a percent's or the length of a name, are checked as a history is read. A library
-caller who builds a value that's out of range gets a compile error or a panic.
+Ranges, such as a percent's or the length of a name, are checked as a history is read, and so is
+the rule that a price covers its flat fee. A library caller who builds a value that breaks one of
+those gets a compile error or a panic.
