@@ -140,49 +140,50 @@ each, to the lines that lost most. On a tie, the earlier line wins.
 ## What's proved
 
 The claims are on `Viewer.buy`, `Viewer.send`, `History.receipts`, `Statement.of` and the types that
-they use. They speak of all that a viewer has bought and sent, through records that exist only in
-proofs.
+they use, and cover all that a viewer has bought and sent. A *draw* is a row in a receipt's first
+table: the coins of one kind that the gift took from one purchase.
 
-**Rounding can't eat a share**
-- Take a gift's exact value to be its paid coins' equal parts of their packs' own price, tax and
-  fee, shared by the exact percents. Each share on its receipt is at most three millionths from that
-  for each draw, plus one for each party: the app, any agency, each co-host and the creator.
+**Rounding can't eat a share on a receipt**
+- A share's exact value is what it would be if each paid coin had an equal part of its pack's price,
+  tax and fee, and nothing after that were rounded.
+- Each share is off its exact value by at most three millionths for each draw, plus one for each
+  party: the app, any agency, each co-host and the creator.
 - The receipt's cash value is off by at most one millionth for each draw, its tax by two and its
   store fees by three.
-- That holds for every receipt, whatever was sent before it, and so for any number of viewers.
+- That holds for every receipt of every viewer, whatever was sent before it.
 
 **Coins**
 - A gift takes exactly its coins, in the stated order. Every coin that was bought is either still
   held or was spent once. A gift is refused just when there are too few, and then nothing changes.
 - Each draw on a receipt has the store of the purchase that it names, and its coins' part of that
-  purchase's price, tax and fee, rounded as above. The cash is less than a millionth from its exact
-  value, the tax from the pack's ratio of that cash, and the fee from its ratio of what the tax
-  leaves.
+  purchase's price, tax and fee. Each amount is less than a millionth from what the ratios under
+  "Rounding" give.
 - Bonus coins have no cash value.
 - However a pack's coins are split among gifts, their cash, tax and fee add up to those of one gift.
   Once its paid coins are all spent, they have added up to exactly its price, tax and fee.
 - A pack's fee is its percent fee plus its own flat fee, and its draws together never bear more than
-  that. So a flat fee is never charged twice.
+  that. So receipts never charge a flat fee twice.
 
 **Shares**
 - Tax, store fees and the shares add up to the gift's cash value exactly. None can be negative.
-- The gifts under one deal have together paid everyone exactly what one gift with the same proceeds
-  would. Proceeds are what's left after tax and the store's fee. Of them, the creator has their
-  exact percent to within a millionth, plus half a millionth for each co-host.
-- On each receipt, the app and the agency are less than a millionth from their percents. The creator
-  is within a millionth for each co-host of what the co-hosts' percents leave.
-- Co-hosts who are all on the same percent are less than a millionth off in a deal's total, and so
-  on its first gift, and less than two millionths off on any receipt, however many there are.
-- On any percents, a co-host is off by less than a millionth, plus a part of one for each co-host
-  before them. That part is their percent divided by what the earlier percents leave. So the 50th of
-  a thousand on 0.1% has 1.05 millionths of leeway, but one who takes all that 49 others leave has
-  50. [sharing.tests](sharing.tests) shows that much of that can really happen.
+- A viewer's gifts under one deal together pay everyone just what one gift would, if it left the
+  same money after tax and the store's fee. The creator's total is off their percent of that money
+  by at most a millionth, plus half a millionth for each co-host.
+- On each receipt, the app and the agency are each less than a millionth from their percent of
+  what's left for them.
+- The rest is shared by the co-hosts' percents, and on each receipt:
+  - The creator is off by at most a millionth for each co-host.
+  - Co-hosts who are all on the same percent are less than two millionths off, however many there
+    are. In a deal's total, they're less than one off.
+  - Any co-host is less than a millionth off, plus up to one for each co-host before them. That
+    extra is in proportion to how much they take of what the earlier ones leave. In
+    [sharing.tests](sharing.tests), one on 80% who follows 49 others is 19 millionths off.
 
 **Histories**
 - A history gets one receipt for each gift, in order. Each follows the history's terms and the rules
   above, and spends only coins that were bought before it.
-- It's refused just when a gift can't be afforded, a purchase is too large to count or a date is
-  missing, unexpected or out of order. The refusal has the index of the first such event.
+- Once it has been read, it's refused just when a gift can't be afforded, a purchase is too large to
+  count or a date is missing, unexpected or out of order. The refusal names the first such event.
 
 **Statements**
 - The lines' Amounts add up to Spent's cash exactly, and each is less than a cent from its Exact.
@@ -208,9 +209,11 @@ proofs.
 - The bound on a share is for each receipt, so over many receipts the millionths can add up. That
   only matters if each share is worth just a few of them. With 10,000 coins for 0.01, an app on 50%
   gets all of each viewer's first coin.
-- Each statement rounds its own lines. So over many periods one line's Amounts can drift from its
-  Exacts, by less than a cent for each. The Exacts and Spent still add up across periods. So
-  it's the store's Exacts, and not its Amounts, that come to just its fees.
+- A statement's whole-cent Amounts, and the creators' sum in its headline, can eat a share or
+  overstate a fee. Each statement rounds by itself, and the same line may win the odd cent every
+  time. Say that 100 coins cost 1.00, with a fee of 5% plus 0.30, and one is sent each day. The
+  daily Amounts give the store 1.00 in all and the creator nothing, though they got 0.35 and 0.325.
+  To total several periods, add up the Exacts, or ask for one statement that covers them all.
 - The proofs start from a history that has been read, and end at the receipts or the statement,
   before those are printed. They take the standard library's claims as given.
 - They cover calls that return. Running out of memory isn't ruled out, nor is a panic inside the
