@@ -1,14 +1,7 @@
 # Notes
 
 ## Open questions
-- What if a flat fee is more than the price leaves after tax and the percent fee, as 0.30 is on a
-  price of 0.25, or on a reward? The whole fee can't then come out of what I paid without breaking
-  rule 4, and charging only a part of it would break rule 5. So that purchase is refused.
-- Does rule 11 also cover a statement's whole cents? It's taken to be about the receipts and the
-  Exacts. Each statement rounds its own lines, so over several periods a store's Amounts can come to
-  more or less than its fees, by under a cent for each period, as they can with a percent fee.
-  If 2 coins cost 0.02 with a flat fee of 0.01 and are sent on two days, each day's statement gives
-  the store an Exact of 0.005 and an Amount of 0.01.
+None.
 
 ## Rules that must always hold
 1. My coins are spent in the stated order, and none is spent twice.
@@ -29,7 +22,8 @@
 10. One period's Closing is the Opening of the period that starts next day, so no cent is lost
     however I divide my history.
 11. A purchase's flat fee is never charged twice, however many gifts or periods its coins are spread
-    over.
+    over. This is about the receipts and the Exacts. Each statement rounds its own Amounts, so over
+    several periods a store's can come to more or less than its fees.
 
 ## Other rules
 - A free coin earns nobody anything.
@@ -41,6 +35,8 @@
   out of the price and doesn't change the tax. Paid coins share the whole fee, and bonus coins bear
   none.
 - A fee may take all that tax leaves of the price, and then the pack's coins earn nobody anything.
+- A purchase whose price can't cover its flat fee, after tax and the percent fee, is refused, and so
+  is its history.
 - All amounts are in one currency. A price or a flat fee with more than two decimal places is
   refused.
 - A name has from 1 to 200 Unicode code points. Any other is refused, and the message names the
