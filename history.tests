@@ -1,0 +1,58 @@
+// Checks that events which are entered one at a time follow the same rules as a history.
+import ./cases { gift, pack, reward }
+
+const terms = Terms { spending_order: :bonus_first, app_percent: 50 }
+
+type Outcome = bought | sent(Receipt) | refused(Text)
+
+fn enter(edit viewer: Viewer, event: Event) -> Outcome {
+  match event {
+    :purchase(purchase) => {
+      viewer.buy(purchase) catch e { return :refused("{e}") }
+      :bought
+    }
+    :gift(sent) => :sent(viewer.send(sent, terms) catch e { return :refused("{e}") })
+  }
+}
+
+fn viewer_after(events: [Event]) -> Viewer {
+  var viewer = Viewer.new()
+  for event in events { expect enter(edit viewer, event) is not :refused(_) }
+  viewer
+}
+
+test "a gift that's entered late can't spend coins that came after it" {
+  var viewer = viewer_after([pack("2026-12-01", 1, 100), reward("2026-12-20", 100)])
+  expect enter(edit viewer, gift("2026-12-05", "Mia", 100))
+    == :refused("its date, 2026-12-05, is earlier than the one before it, 2026-12-20")
+  expect viewer.wallet.coins == 200
+  expect enter(edit viewer, gift("2026-12-20", "Mia", 100)) is :sent(receipt)
+    and receipt.draws.map(draw => (draw.kind, draw.coins)) == [(:bonus, 100)]
+}
+
+test "in the order of their dates, the same events pay the creator" {
+  var viewer = viewer_after([pack("2026-12-01", 1, 100)])
+  expect enter(edit viewer, gift("2026-12-05", "Mia", 100)) is :sent(receipt)
+    and receipt.shares.creator.amount == 0.50
+  expect enter(edit viewer, reward("2026-12-20", 100)) == :bought
+}
+
+test "only the dates of accepted events count" {
+  var viewer = viewer_after([pack("2026-12-01", 1, 100)])
+  expect enter(edit viewer, gift("2026-12-31", "Mia", 101))
+    == :refused("the gift costs 101 coins, but the viewer has 100")
+  expect enter(edit viewer, gift("2026-12-02", "Mia", 10)) is :sent(receipt)
+    and receipt.shares.creator.amount == 0.05
+  expect enter(edit viewer, pack("2026-12-01", 1, 100))
+    == :refused("its date, 2026-12-01, is earlier than the one before it, 2026-12-02")
+  expect enter(edit viewer, gift("", "Mia", 10))
+    == :refused("it needs a date, since the first event has one")
+  expect viewer.wallet.coins == 90
+}
+
+test "after an undated first event, no other can have a date" {
+  var viewer = viewer_after([pack("", 1, 100)])
+  expect enter(edit viewer, gift("2026-12-02", "Mia", 10))
+    == :refused("it can't have a date, since the first event has none")
+  expect enter(edit viewer, gift("", "Mia", 10)) is :sent(_)
+}
