@@ -2,7 +2,7 @@
 pub module
 
 import json { Json }
-import ./dates { Day }
+import ./dates { Day, are_in_order }
 import ./deals { Deals, Settlement, pay_as_one_gift, proceeds_in }
 import ./exact { are_nearly_exact, exact_total, shares_are_nearly_exact, totals_are_nearly_exact }
 import ./ledger { are_traced, cash_in }
@@ -113,6 +113,11 @@ pub fn Viewer.send(edit self, gift: Gift, terms: Terms) -> Receipt fails NotEnou
     @wallet.ledger.purchases() == old @wallet.ledger.purchases()
       and @wallet.ledger.draws() == old @wallet.ledger.draws() + result.draws
       and result.is_for(gift, terms, @wallet.ledger.purchases(), old @wallet.ledger.draws())
+  }
+
+  // The draws come from these purchases, so no gift spends coins that are dated after it.
+  claim if succeeds {
+    every purchase in @wallet.ledger.purchases() { are_in_order(purchase.date, gift.date) }
   }
 
   // Rounding can't eat anyone's share, whatever was sent before.

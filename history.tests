@@ -56,3 +56,41 @@ test "after an undated first event, no other can have a date" {
     == :refused("it can't have a date, since the first event has none")
   expect enter(edit viewer, gift("", "Mia", 10)) is :sent(_)
 }
+
+// There are few dates, so that they tie. A huge reward is refused once any coins are held.
+type When = undated | first | second | third
+type Action = buy | get_reward | get_huge_reward | send_few | send_many
+
+fn event_of(action: Action, when: When) -> Event {
+  date = if when == :undated { "" } else { "2026-12-0{Int(when)}" }
+  match action {
+    :buy => pack(date, 1, 100)
+    :get_reward => reward(date, 10)
+    :get_huge_reward => reward(date, Int.max_value())
+    :send_few => gift(date, "Mia", 7)
+    :send_many => gift(date, "Leo", 101)
+  }
+}
+
+// What a history makes of its last event.
+fn last_outcome(events: [Event]) -> Outcome {
+  receipts = History { terms, events }.receipts() catch e {
+    expect e.event_index == events.size - 1
+    return :refused(e.reason)
+  }
+
+  if events[events.size - 1] is :gift(_) { :sent(receipts[receipts.size - 1]) } else { :bought }
+}
+
+test "each event gets what it would in a history, and a refused one leaves no trace" (
+  steps: List<(Action, When)>,
+) {
+  var viewer = Viewer.new(), accepted = List<Event>()
+  for (action, when) in steps {
+    event = event_of(action, when)
+    outcome = enter(edit viewer, event)
+    expect outcome == last_outcome(accepted + [event])
+    if outcome is not :refused(_) { accepted.push(event) }
+    expect viewer == viewer_after(accepted)
+  }
+}
