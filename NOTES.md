@@ -24,6 +24,8 @@ None.
 11. A purchase's flat fee is never charged twice, however many gifts or periods its coins are spread
     over. This is about the receipts and the Exacts. Each statement rounds its own Amounts, so over
     several periods a store's can come to more or less than its fees.
+12. Events that I enter one at a time get just the receipts, and the first refusal, that a history
+    of them gets. No gift spends coins dated after it.
 
 ## Other rules
 - A free coin earns nobody anything.
@@ -57,7 +59,8 @@ None.
   the others.
 - Coins don't expire, and there are no refunds.
 - A date of `null` counts as left out, as an agency of `null` does.
-- Only a history's dates are checked. `Viewer.buy` and `Viewer.send` take no notice of a date.
+- A refused event changes nothing, and its date doesn't count. If both its date and its coins are at
+  fault, the reason is its date.
 - A history with no events has a statement for any period.
 - The counts that can make a statement too large are Bought's or Spent's coins of one kind, and one
   creator's coins. Totals that it doesn't show may be any size.

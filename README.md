@@ -107,6 +107,9 @@ test "Mia gets 0.35 of a gift of 100 coins" {
 }
 ```
 
+`buy` and `send` follow a history's rules for dates, and fail with `DateOutOfTurn` for the same
+reasons. A refused event changes nothing, so its date doesn't count.
+
 A price is a `Price`, with two places, and an amount on a receipt is `Money`, with six. Both are in
 [money.stet](money.stet).
 
@@ -154,7 +157,10 @@ table: the coins of one kind that the gift took from one purchase.
 
 **Coins**
 - A gift takes exactly its coins, in the stated order. Every coin that was bought is either still
-  held or was spent once. A gift is refused just when there are too few, and then nothing changes.
+  held or was spent once.
+- No gift spends coins that are dated after it.
+- A gift is refused just when there are too few coins, or its date is missing, unexpected or earlier
+  than the last accepted event's. Then nothing changes.
 - Each draw on a receipt has the store of the purchase that it names, and its coins' part of that
   purchase's price, tax and fee. Each amount is less than a millionth from what the ratios under
   "Rounding" give.
@@ -229,6 +235,7 @@ table: the coins of one kind that the gift took from one purchase.
 - The order of a statement's lines and creators, and which lines get the odd cents. Generated
   statements are compared with a slow model. The headline's sum and the percents have examples.
 - That dates change no receipt.
+- That events entered one at a time get the same receipts and reasons as in a history.
 - That a flat fee is refused just when the price can't cover it. What the price leaves for it is
   proved.
 - That the stores' Exacts on a statement for each day add up to the fees of the packs spent.

@@ -17,6 +17,20 @@ pub fn are_in_order(earlier: Day?, later: Day?) -> Bool {
   first <= second
 }
 
+// Why an event can't have its date, or lack one, after the events before it.
+pub type DateOutOfTurn = missing | unexpected | too_early(date: Day, previous: Day)
+
+DateOutOfTurn is Shown {
+  fn text(self) -> Text {
+    match self {
+      :missing => "it needs a date, since the first event has one"
+      :unexpected => "it can't have a date, since the first event has none"
+      :too_early(date, previous) =>
+        "its date, {date}, is earlier than the one before it, {previous}"
+    }
+  }
+}
+
 pub fn Period.has_limit(self) -> Bool { @from is not none or @to is not none }
 pub fn Period.starts_after(self, day: Day?) -> Bool { not are_in_order(@from, day) }
 pub fn Period.ends_before(self, day: Day?) -> Bool { not are_in_order(day, @to) }

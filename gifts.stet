@@ -2,7 +2,7 @@
 pub module
 
 import json { Json }
-import ./dates { Day, are_in_order }
+import ./dates { DateOutOfTurn, Day, are_in_order }
 import ./deals { Deals, Settlement, pay_as_one_gift, proceeds_in }
 import ./exact { are_nearly_exact, exact_total, shares_are_nearly_exact, totals_are_nearly_exact }
 import ./ledger { are_traced, cash_in }
@@ -75,30 +75,48 @@ pub spec fn Receipt.is_for(
     and @is_nearly_exact(gift, terms, purchases)
 }
 
-pub type Viewer { pub readonly wallet: Wallet, pub readonly deals: Deals }
+pub type Viewer {
+  pub readonly wallet: Wallet,
+  pub readonly deals: Deals,
+  pub readonly last_date: Day?,  // Of the last event that was accepted.
+}
   claim proceeds_in(@deals.settlements()) <= cash_in(@wallet.ledger.draws())
+  claim every purchase in @wallet.ledger.purchases() {
+    (purchase.date is none) == (@last_date is none) and are_in_order(purchase.date, @last_date)
+  }
+
+// Whether the next event may have this date. The first, which can only be a purchase, may have any.
+pub spec fn Viewer.allows_date(self, date: Day?) -> Bool {
+  @wallet.ledger.purchases().is_empty()
+    or ((date is none) == (@last_date is none) and are_in_order(@last_date, date))
+}
 
 pub fn Viewer.new() -> Viewer {
   claim result.wallet.ledger.purchases().is_empty() and result.wallet.ledger.draws().is_empty()
   claim result.deals.settlements().is_empty()
 
-  Viewer { wallet: Wallet.new(), deals: Deals.new() }
+  Viewer { wallet: Wallet.new(), deals: Deals.new(), last_date: none }
 }
 
 // Call `buy` and `send` in the order that things happened, so that a gift can't spend later coins.
-pub fn Viewer.buy(edit self, purchase: Purchase) fails TotalTooLarge {
-  claim succeeds == (old @wallet).has_room_for(purchase)
+// If the events have dates, one that's out of order is refused.
+pub fn Viewer.buy(edit self, purchase: Purchase) fails DateOutOfTurn | TotalTooLarge {
+  claim succeeds == ((old self).allows_date(purchase.date) and (old @wallet).has_room_for(purchase))
   claim if fails { identical(self, old self) }
   claim if succeeds { adds_purchase(purchase, old @wallet, @wallet) }
+  claim if succeeds { @last_date == purchase.date }
   claim identical(@deals, old @deals)
 
+  @check_date(purchase.date)
   @wallet.buy(purchase)
+  @last_date = purchase.date
 }
 
-pub fn Viewer.send(edit self, gift: Gift, terms: Terms) -> Receipt fails NotEnoughCoins {
-  claim fails == (gift.coins > old @wallet.coins)
+pub fn Viewer.send(edit self, gift: Gift, terms: Terms) -> Receipt
+    fails DateOutOfTurn | NotEnoughCoins {
+  claim succeeds == ((old self).allows_date(gift.date) and gift.coins <= old @wallet.coins)
   claim if fails { identical(self, old self) }
-  claim if succeeds { result.coins == gift.coins }
+  claim if succeeds { result.coins == gift.coins and @last_date == gift.date }
   claim if succeeds {
     accounts_for(result.draws, old @wallet.lots(), @wallet.lots())
   }
@@ -132,7 +150,9 @@ pub fn Viewer.send(edit self, gift: Gift, terms: Terms) -> Receipt fails NotEnou
       and pay_as_one_gift(@deals.settlements())
   }
 
+  @check_date(gift.date)
   draws = @wallet.spend(gift.coins, terms.spending_order)
+  @last_date = gift.date
   proof order_holds_in_ledger(@wallet, draws, terms.spending_order)
   proof no_more_is_spent_than_paid(@wallet)
   prove cash_in(old @wallet.ledger.draws()) >= 0
@@ -148,6 +168,18 @@ pub fn Viewer.send(edit self, gift: Gift, terms: Terms) -> Receipt fails NotEnou
     gift.to,
   )
   Receipt { gift: gift.name, coins: gift.coins, draws, cash_value, tax, store_fees, shares }
+}
+
+fn Viewer.check_date(self, date: Day?) fails DateOutOfTurn {
+  claim succeeds == @allows_date(date)
+
+  if @wallet.purchase_count == 0 { return }
+  match (date, @last_date) {
+    (none, none) => {}
+    (none, some(_)) => fail :missing
+    (some(_), none) => fail :unexpected
+    (some(day), some(last)) => if day < last { fail :too_early(date: day, previous: last) }
+  }
 }
 
 // The cash value, tax and store fees of all the draws.

@@ -135,10 +135,9 @@ pub fn History.receipts(self) -> List<Receipt> fails Refused {
       == gifts_in(@events[..event_index]).sum(gift => gift.coins)
     invariant viewer.deals.settlements()
       == settlements_of(receipts, gifts_in(@events[..event_index]), @terms)
-
-    if event_index > 0
-        and date_problem(event.date(), @events[event_index - 1].date()) is some(reason) {
-      fail Refused { event_index, reason }
+    invariant if event_index > 0 {
+      not purchases_in(@events[..event_index]).is_empty()
+        and viewer.last_date == @events[event_index - 1].date()
     }
 
     match event {
@@ -150,16 +149,4 @@ pub fn History.receipts(self) -> List<Receipt> fails Refused {
   }
 
   receipts
-}
-
-// Says why an event can't have this date after the event before it, if it can't.
-fn date_problem(date: Day?, previous: Day?) -> Text? {
-  match (date, previous) {
-    (none, none) => none
-    (none, some(_)) => "it needs a date, since the first event has one"
-    (some(_), none) => "it can't have a date, since the first event has none"
-    (some(day), some(last)) if day < last =>
-      "its date, {day}, is earlier than the one before it, {last}"
-    (some(_), some(_)) => none
-  }
 }
