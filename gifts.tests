@@ -217,6 +217,7 @@ test "a deal that differs in any one way has its own running total" {
   (other_terms, other) = each(
     (Terms { ..terms, app_percent: 50.0001 }, usual),
     (terms, Recipients { ..usual, creator: "Zoe" }),
+    (terms, Recipients { ..usual, creator: "Mia " }),
     (terms, Recipients { ..usual, agency: none }),
     (terms, Recipients { ..usual, agency: Partner { name: "Moonlight", percent: 20 } }),
     (terms, Recipients { ..usual, agency: Partner { name: "Starlight", percent: 20.0001 } }),

@@ -124,12 +124,74 @@ test "tied lines go by their names' code points, and the earlier ones get the od
   expect statement.lines.map(line => line.exact) == [0.005, 0.005, 0.005, 0.015, 0, 0]
 }
 
-test "names match only if they're identical, and aren't ordered as UTF-16 would be" {
-  names: List<Text> = ["Mia", "Mia ", "e\u{301}", "mia", "\u{e9}", "\u{ff21}", "\u{1f339}"]
-  history = history_of([reward("", 9)] + names.reversed().map(name => gift("", name, 1)))
+test "names that only look alike stay apart, and aren't ordered as UTF-16 would be" {
+  names: List<Text> = [
+    "A",
+    "M ia",
+    "Mia",
+    "Mia\u{200b}",
+    "e",
+    "mia",
+    "\u{e9}",
+    "\u{410}",
+    "\u{ff21}",
+    "\u{1f339}",
+  ]
+
+  history = history_of([reward("", names.size)] + names.reversed().map(name => gift("", name, 1)))
   statement = Statement.of(history)
   expect statement.lines[..names.size].map(line => "{line.name else ""}") == names
   expect statement.creators.map(creator => "{creator.name}") == names
+}
+
+test "names that match have one row and one line, in their first spelling" {
+  names: List<Text> = ["Zo\u{e9}", "Zoe\u{301}", "Mia ", "Mia", "\u{200f}שרה", "שרה", "mia"]
+  history = history_of([pack("", 1, 100)] + names.map(name => gift("", name, 10)))
+  statement = Statement.of(history)
+  expect statement.spent.cash == 0.70
+  expect statement.amounts()
+    == "Mia  0.10, Zo\u{e9} 0.10, \u{200f}שרה 0.10, mia 0.05, app 0.35, Web 0.00, tax 0.00"
+  expect statement.lines[..4].map(line => line.exact) == [0.1, 0.1, 0.1, 0.05]
+
+  twice = CreatorTotal { name: "Mia ", gifts: 2, coins: 20, cash_value: 0.2, gets: 0.1 }
+  expect statement.creators == [
+    twice,
+    CreatorTotal { ..twice, name: "Zo\u{e9}" },
+    CreatorTotal { ..twice, name: "\u{200f}שרה" },
+    CreatorTotal { name: "mia", gifts: 1, coins: 10, cash_value: 0.1, gets: 0.05 },
+  ]
+
+  expect history.receipts().map(receipt => "{receipt.shares.creator.name}") == names
+}
+
+fn pack_sent_with_cohost(date: Str, store: Str, cohost: Str) -> List<Event> {
+  to = Recipients { creator: "Mia", cohosts: [Partner { name: cohost, percent: 20 }] }
+  [
+    :purchase(Purchase {
+      store,
+      price: 1,
+      paid_coins: 100,
+      store_fee_percent: 30,
+      date: day(date),
+    }),
+    :gift(Gift { name: "Rose", coins: 100, to, date: day(date) }),
+  ]
+}
+
+test "stores and co-hosts match too, and are spelled as they first are in the period" {
+  history = history_of(
+    pack_sent_with_cohost("2026-12-01", "Web", "Leo")
+      + pack_sent_with_cohost("2026-12-02", " Web", "Leo ")
+  )
+
+  expect Statement.of(history).amounts() == "Mia 0.56, Leo 0.14, app 0.70, Web 0.60, tax 0.00"
+  expect Statement.of(history, period("2026-12-02", "")).amounts()
+    == "Mia 0.28, Leo  0.07, app 0.35,  Web 0.30, tax 0.00"
+}
+
+test "names that are all spaces and marks match each other" {
+  history = history_of([reward("", 2), gift("", "\u{200e}", 1), gift("", " \t", 1)])
+  expect Statement.of(history).creators == [CreatorTotal { name: "\u{200e}", gifts: 2, coins: 2 }]
 }
 
 test "a line keeps its Exact when no whole cent was spent" {
@@ -190,7 +252,8 @@ test "a creator's total leaves out what they got as a co-host" {
 
 test "one creator's coins can be too many to count where each kind isn't" {
   first: List<Event> = [reward("", most), gift("", "Mia", most), pack("", 1, 1)]
-  expect Statement.of(history_of(first + [gift("", "Mia", 1)])) fails NoStatement.count_too_large
+  mia = each("Mia", "Mia ")
+  expect Statement.of(history_of(first + [gift("", mia, 1)])) fails NoStatement.count_too_large
   expect Statement.of(history_of(first + [gift("", "Leo", 1)])).creators.map(total => total.coins)
     == [1, most]
 }
