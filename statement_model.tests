@@ -18,12 +18,42 @@ type Few = Int where 0 <= it <= 12
 type Cents = Int where 1 <= it <= 200
 type Rate = Int where 0 <= it <= 100
 
-// Every role draws on the same few names, so that they meet.
-type Person = mia | leo | ana
+// Every role draws on the same few people, so that they meet. These are all different people.
+table Person | composed: Str | decomposed: Str {
+  zoe        | "Zo\u{e9}"    | "Zoe\u{301}"
+  small_zoe  | "zo\u{e9}"    | "zoe\u{301}"
+  viet       | "Vi\u{1ec7}t" | "Vie\u{302}\u{323}t"
+}
+
+table Padding | text: Str {
+  bare        | ""
+  space       | " "
+  wide_spaces | "\u{a0}\u{3000}"
+  among_marks | "\u{200f}\t\u{61c}"
+}
+
+// One way to write a person's name. The model knows whose it is without normalizing any text.
+data Spelling { person: Person, before: Padding, after: Padding, accents: Accents }
+type Accents = composed | decomposed | after_a_mark
+
+fn Spelling.name(self) -> Name {
+  letters: Text = match @accents {
+    :composed => @person.composed
+    :decomposed => @person.decomposed
+    :after_a_mark => @person.decomposed.replace("e", "e\u{200e}")
+  }
+
+  "{@before.text}{letters}{@after.text}"
+}
+
+fn person_named(name: Name?) -> Person? {
+  written = try name
+  if written.has('Z') { :zoe } else if written.has('z') { :small_zoe } else { :viet }
+}
 
 // `flat` places the flat fee between nothing and all that the price has left to cover it.
-data Pack { store: Person, cents: Cents, paid: Few, bonus: Few, tax: Rate, fee: Rate, flat: Rate }
-data Sending { coins: Few, creator: Person, agency: Person?, cohosts: (Person?, Person?) }
+data Pack { store: Spelling, cents: Cents, paid: Few, bonus: Few, tax: Rate, fee: Rate, flat: Rate }
+data Sending { coins: Few, creator: Spelling, agency: Spelling?, cohosts: (Spelling?, Spelling?) }
 type Step = buy(Pack) | send(Sending) | next_day
 
 fn day(number: Int) -> Day {
@@ -47,7 +77,7 @@ fn history_of(steps: [Step], spending_order: SpendingOrder, app: Rate) -> Histor
       :buy(pack) => {
         held += pack.paid + pack.bonus
         events.push(:purchase(Purchase {
-          store: pack.store.name,
+          store: pack.store.name(),
           price: Price.units(if pack.paid == 0 { 0 } else { pack.cents }),
           paid_coins: pack.paid,
           bonus_coins: pack.bonus,
@@ -62,10 +92,10 @@ fn history_of(steps: [Step], spending_order: SpendingOrder, app: Rate) -> Histor
         if coins == 0 { continue }
         held -= coins
         to = Recipients {
-          creator: sending.creator.name,
-          agency: sending.agency.map(person => Partner { name: person.name, percent: 20 }),
+          creator: sending.creator.name(),
+          agency: sending.agency.map(agency => Partner { name: agency.name(), percent: 20 }),
           cohosts: [sending.cohosts.0, sending.cohosts.1].filter_map(
-            cohost => cohost.map(person => Partner { name: person.name, percent: 25 })
+            cohost => cohost.map(spelling => Partner { name: spelling.name(), percent: 25 })
           ),
         }
 
@@ -113,21 +143,21 @@ fn model_lines(receipts: [Receipt], spent: Price) -> List<Line> {
   for role in [Role.creator, :cohost, :agency, :app, :store, :tax] {
     paid = receipts.flat_map(receipt => payments(receipt, role))
     is_always_shown = role is :app | :tax
-    names: List<Name?> = if is_always_shown { [none] } else { ["ana", "leo", "mia"] }
+    people: List<Person?> = if is_always_shown { [none] } else { Person.all.map(one => some(one)) }
     var of_role = List<Line>()
-    for name in names {
-      own = paid.filter(payment => payment.0 == name)
+    for person in people {
+      own = paid.filter(payment => person_named(payment.0) == person)
       if own.is_empty() and not is_always_shown { continue }
       exact = own.sum(payment => payment.1.units)
       of_role.push(Line {
         role,
-        name,
+        name: if own.first() is some(first) { first.0 } else { none },
         amount: Price.units(exact / 10_000),
         exact: Money.units(exact),
       })
     }
 
-    lines += of_role.sorted_by(line => -line.exact.units)
+    lines += of_role.sorted_by(line => (-line.exact.units, line.name else ""))
   }
 
   while lines.sum(line => line.amount.units) < spent.units {
@@ -142,7 +172,7 @@ fn model_lines(receipts: [Receipt], spent: Price) -> List<Line> {
 fn lost_by(line: Line) -> Int { line.exact.units - line.amount.units * 10_000 }
 
 fn model_creator(name: Name, receipts: [Receipt]) -> CreatorTotal {
-  own = receipts.filter(receipt => receipt.shares.creator.name == name)
+  own = receipts.filter(receipt => person_named(receipt.shares.creator.name) == person_named(name))
   CreatorTotal {
     name,
     gifts: own.size,
@@ -238,7 +268,7 @@ test "however many gifts and days its coins are spread over, a pack's fee is cha
     :buy(pack) = step else continue
     (_, percent_fee, flat_fee) = charged(pack)
     fees += (percent_fee + flat_fee) * 10_000
-    sending = Sending { coins: 12, creator: :mia, agency: none, cohosts: (none, none) }
+    sending = Sending { coins: 12, creator: pack.store, agency: none, cohosts: (none, none) }
     all_steps.extend([:next_day, :send(sending), :next_day, :send(sending)])
   }
 
