@@ -26,6 +26,7 @@ None.
     several periods a store's can come to more or less than its fees.
 12. Events that I enter one at a time get just the receipts, and the first refusal, that a history
     of them gets. No gift spends coins dated after it.
+13. Names that match have one line in each role, with nothing missed or counted twice.
 
 ## Other rules
 - A free coin earns nobody anything.
@@ -66,10 +67,12 @@ None.
   creator's coins. Totals that it doesn't show may be any size.
 - A statement has a line for each creator, co-host, agency and store on the period's receipts, even
   if it got nothing, and always one each for App and Tax. A store's line is its fees.
-- The same name in the same role is one line, across deals and packs. Names match only if they're
-  identical, and one name in two roles has two lines.
+- Names that match in the same role are one line, across deals and packs, and one name in two roles
+  has two lines. Names that are all white space and direction marks match each other.
+- A name's first spelling goes by the receipts' order, and then by the order of a receipt's draws or
+  co-hosts. So a store's is that of the coins spent first, and not of those bought first.
 - The lines' order is creators, co-hosts, agencies, App, stores, Tax. Within a role, the largest
-  Exact comes first, and ties go by the names' code points.
+  Exact comes first, and ties go by the code points of the names as they're spelled there.
 - The table of creators is in the order of their lines, and has only what each got as creator. A
   percent is rounded as on a receipt, or is `-` with no cash value. With no gifts, the text leaves
   the table out.

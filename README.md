@@ -82,6 +82,12 @@ Either day may be left out, and `--json` prints the statement as JSON. Opening i
 held before the period, and Closing what they hold after it. A line's Exact is its total on the
 receipts, and its Amount is in whole cents.
 
+Names in one role match, and share a line, if they're identical after dropping direction marks
+(U+200E, U+200F and U+061C), then dropping white space at both ends, then composing accents
+(Unicode's NFC). The name shown is its first spelling in that role on the period's receipts. Other
+names stay apart, even if they differ only in case or merely look alike, so "Mia" and "mia" have two
+lines. Receipts keep each spelling, and two spellings are two deals.
+
 The command exits with 2 for a bad date in an option, `--from` later than `--to`, or either without
 `--statement`. It exits with 1 if either is given for undated events, if a count on the statement
 would pass 2^63 - 1, or if any event is refused, even one outside the period.
@@ -193,10 +199,11 @@ table: the coins of one kind that the gift took from one purchase.
 
 **Statements**
 - The lines' Amounts add up to Spent's cash exactly, and each is less than a cent from its Exact.
-- The app, tax and each name in each role on the period's receipts have one line, and there are no
-  others. Its Exact is all that those receipts pay it, with none missed or counted twice.
+- The app, tax and each set of matching names in each role on the period's receipts have one line,
+  and there are no others. It has their first spelling, and its Exact is all that those receipts pay
+  them, with none missed or counted twice. Which names match is only tested.
 - Each creator on those receipts has one total, of just their own gifts' count, coins and cash
-  value, and what they got as creator.
+  value, and what they got as creator, under any name that matches.
 - Opening and Closing are what was bought, less what was spent, before the period and by its end,
   with the cash rounded as above. Bought is the period's purchases. Spent's cash is less than a cent
   from the cash value of the period's receipts.
@@ -232,8 +239,9 @@ table: the coins of one kind that the gift took from one purchase.
   fewest places.
 - That a receipt has a single draw for the coins of one kind from one purchase. Generated histories
   are compared with a model that follows each coin by itself, which also checks the amounts again.
-- The order of a statement's lines and creators, and which lines get the odd cents. Generated
-  statements are compared with a slow model. The headline's sum and the percents have examples.
+- Which names match, the order of a statement's lines and creators, and which lines get the odd
+  cents. Generated statements are compared with a slow model. The headline's sum and the percents
+  have examples.
 - That dates change no receipt.
 - That events entered one at a time get the same receipts and reasons as in a history.
 - That a flat fee is refused just when the price can't cover it. What the price leaves for it is

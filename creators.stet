@@ -3,70 +3,89 @@ pub module
 
 import ./gifts { Receipt, cash_value_of }
 import ./ledger { only_if }
+import ./lines { first_spelling }
 import ./money { Money }
-import ./names { Name }
+import ./names { Keys, Name, key_of }
 import ./packs { Coins }
 
 pub data CreatorTotal {
-  name: Name,
+  name: Name,  // As it's first spelled on the receipts.
   gifts: Int = 0,
   coins: Coins = 0,
   cash_value: Money = 0,
   gets: Money = 0,  // As the creator, and not as a co-host or an agency.
 }
 
-spec fn is_sent_to(receipt: Receipt, name: Name) -> Bool { receipt.shares.creator.name == name }
-
-pub spec fn coins_sent_to(name: Name, receipts: [Receipt]) -> Int {
-  receipts.sum(receipt => only_if(is_sent_to(receipt, name), receipt.coins))
+spec fn is_sent_to(receipt: Receipt, key: Text?) -> Bool {
+  key_of(receipt.shares.creator.name) == key
 }
 
-spec fn CreatorTotal.is_for(self, receipts: [Receipt]) -> Bool {
-  @gifts == receipts.count(receipt => is_sent_to(receipt, @name))
-    and @coins == coins_sent_to(@name, receipts)
+pub spec fn coins_sent_to(key: Text?, receipts: [Receipt]) -> Int {
+  receipts.sum(receipt => only_if(is_sent_to(receipt, key), receipt.coins))
+}
+
+// Whether this adds up the gifts to the names that have this key.
+spec fn CreatorTotal.is_for(self, key: Text?, receipts: [Receipt]) -> Bool {
+  @gifts == receipts.count(receipt => is_sent_to(receipt, key))
+    and @coins == coins_sent_to(key, receipts)
     and @cash_value.units
-      == receipts.sum(receipt => only_if(is_sent_to(receipt, @name), receipt.cash_value.units))
+      == receipts.sum(receipt => only_if(is_sent_to(receipt, key), receipt.cash_value.units))
     and @gets.units == receipts.sum(
-      receipt => only_if(is_sent_to(receipt, @name), receipt.shares.creator.amount.units)
+      receipt => only_if(is_sent_to(receipt, key), receipt.shares.creator.amount.units)
     )
 }
 
 // Whether each creator on the receipts has one total, of just their own gifts, and nobody else has.
 pub spec fn are_creators_on(totals: [CreatorTotal], receipts: [Receipt]) -> Bool {
   opaque
-  (every total in totals { total.is_for(receipts) and total.gifts > 0 })
+  (every total in totals {
+    total.is_for(key_of(total.name), receipts)
+      and total.gifts > 0
+      and total.name == first_spelling(receipts, :creator, key_of(total.name))
+  })
     and (every j in 0..totals.size {
-      every i in 0..j { totals[i].name != totals[j].name }
+      every i in 0..j { key_of(totals[i].name) != key_of(totals[j].name) }
     })
-    and every receipt in receipts { totals.any(total => is_sent_to(receipt, total.name)) }
+    and every receipt in receipts { totals.any(total => is_sent_to(receipt, key_of(total.name))) }
 }
 
 // They're in the order of their lines. This is none if one of them has too many coins to count.
-internal fn creators_on(receipts: [Receipt]) -> List<CreatorTotal>? {
+internal fn creators_on(receipts: [Receipt], edit keys: Keys) -> List<CreatorTotal>? {
   proved require cash_value_of(receipts) <= Int.max_value()
 
-  claim (result is none) == any name: Name { coins_sent_to(name, receipts) > Int.max_value() }
-  claim if result is some(totals) { are_creators_on(totals, receipts) }
+  claim (result is none) == any key: Text { coins_sent_to(key, receipts) > Int.max_value() }
+  claim if result is some(all) { are_creators_on(all, receipts) }
 
-  var by_name = Map<Name, CreatorTotal>()
+  var by_key = Map<Text, CreatorTotal>()
   for at, receipt in receipts {
-    invariant every name: Name {
-      so_far = by_name.get(name) else CreatorTotal { name }
-      so_far.name == name
-        and so_far.is_for(receipts[..at])
-        and by_name.has(name) == (so_far.gifts > 0)
+    invariant every key: Text {
+      so_far = by_key.get(key) else CreatorTotal { name: "nobody" }
+      so_far.is_for(key, receipts[..at]) and by_key.has(key) == (so_far.gifts > 0)
     }
 
+    invariant every key: Text {
+      by_key.get(key)?.name == first_spelling(receipts[..at], :creator, key)
+    }
+
+    invariant every _, so_far in by_key { so_far.gets <= so_far.cash_value }
+
     creator = receipt.shares.creator
-    prove coins_sent_to(creator.name, receipts[..at]) + receipt.coins
-      <= coins_sent_to(creator.name, receipts)
+    prove coins_sent_to(key_of(creator.name), receipts[..at]) + receipt.coins
+      <= coins_sent_to(key_of(creator.name), receipts)
     prove cash_value_of(receipts[..at]) + receipt.cash_value.units <= cash_value_of(receipts)
-    edit total = by_name.get_or_insert(creator.name, CreatorTotal { name: creator.name })
+    edit total = by_key.get_or_insert(keys.of(creator.name), CreatorTotal { name: creator.name })
     total.gifts += 1
     total.coins = try total.coins.checked_add(receipt.coins)
     total.cash_value += receipt.cash_value
     total.gets += creator.amount
   }
 
-  by_name.values().sorted_by(total => (-total.gets.units, total.name[..]))
+  prove every key, total in by_key { key_of(total.name) == key }
+  prove every receipt in receipts {
+    key_of(receipt.shares.creator.name) is some(key) and by_key.has(key)
+  }
+
+  totals = by_key.values().sorted_by(total => (-total.gets.units, total.name[..]))
+  prove every key, _ in by_key { totals.any(total => key_of(total.name) == key) }
+  totals
 }

@@ -16,7 +16,7 @@ import ./history {
 }
 import ./lines { Line, are_lines_for, lines_for }
 import ./money { Price, millionths_per_cent }
-import ./names { Name }
+import ./names { Keys }
 import ./packs { CoinKind }
 
 pub type Statement {
@@ -102,7 +102,7 @@ spec fn has_too_many_coins(period: Period, events: [Event], receipts: [Receipt])
   within = receipts[earlier..through]
   (any kind: CoinKind {
     max(coins_bought_in(events[start..end], kind), coins_spent_on(within, kind)) > Int.max_value()
-  }) or any name: Name { coins_sent_to(name, within) > Int.max_value() }
+  }) or any key: Text { coins_sent_to(key, within) > Int.max_value() }
 }
 
 // The whole history is traced, so an event outside the period can still refuse it.
@@ -142,8 +142,9 @@ pub fn Statement.of(history: History, period: Period = Period {}) -> Statement
   bought = bought_in(events[start..end]) else fail NoStatement.count_too_large
   spent = spent_on(within, opening.cash + bought.cash - closing.cash)
     else fail NoStatement.count_too_large
-  creators = creators_on(within) else fail NoStatement.count_too_large
-  lines = lines_for(within, spent.cash)
+  var keys = Keys.new()
+  creators = creators_on(within, edit keys) else fail NoStatement.count_too_large
+  lines = lines_for(within, spent.cash, edit keys)
   Statement { from: period.from, to: period.to, opening, bought, spent, closing, creators, lines }
 }
 
