@@ -1,6 +1,8 @@
 // Checks what happens to a statement that's saved as JSON, perhaps damaged, and read back.
 import json
 import ./cases { gift, history_of, pack, reward }
+import ./money { Price, most_paid }
+import ./names { Name }
 import ./report
 import ./statement { Statement }
 
@@ -29,4 +31,113 @@ test "a statement whose table of creators was edited is refused" {
   saved = json.encode(one_gift()).replace(mias_row, edited)
   expect json.decode_strict<Statement>(saved) fails json.Error { .. }
   expect json.decode<Statement>(saved) fails json.Error { .. }
+}
+
+test "a statement reads back whatever its names, and with the most that can be counted" (
+  creators: List<Name>,
+) {
+  most = Int.max_value()
+  statement = Statement.of(
+    history_of(
+      [pack("", 9_223_372_036_854.77, most)]
+        + creators.map(creator => gift("", creator, 1))
+        + [gift("", "The rest", most - creators.size), reward("", most)]
+    )
+  )
+
+  saved = json.encode(statement)
+  expect json.encode(json.decode_strict<Statement>(json.pretty(saved))) == saved
+}
+
+// There are few of these, so that a row and a line often agree. A statement from before names
+// matched may have both of Mia's spellings.
+table Who | written: Str {
+  mia     | "Mia"
+  spaced  | "Mia "
+  leo     | "Leo"
+}
+
+table Sum | written: Str {
+  nothing | "0"
+  little  | "0.000001"
+  more    | "0.009999"
+  most    | "9223372036854.775807"
+}
+
+data Row { who: Who, gifts: Int, cash_value: Sum, gets: Sum }
+data Entry { is_creator: Bool, who: Who?, exact: Sum }
+
+fn Row.saved(self) -> Text {
+  json.object()
+    .put("name", @who.written)
+    .put("gifts", @gifts)
+    .put("cash_value", @cash_value.written)
+    .put("gets", @gets.written)
+    .finish()
+}
+
+fn Entry.amount(self) -> Price {
+  if @exact == :most { most_paid } else { 0 }
+}
+
+fn Entry.saved(self) -> Text {
+  json.object()
+    .put("role", if @is_creator { "creator" } else { "cohost" })
+    .put("name", @who?.written)
+    .put("amount", @amount())
+    .put("exact", @exact.written)
+    .finish()
+}
+
+const template =
+  `{"opening":NONE,"bought":ALL,"spent":ALL,"closing":NONE,` + `"creators":[ROWS],"lines":[LINES]}`
+
+fn saved_balance(cash: Price) -> Text {
+  json.object().put("paid_coins", 0).put("bonus_coins", 0).put("cash", cash).finish()
+}
+
+// A saved statement with these rows and lines, which is sound in every other way.
+fn saved_with(rows: [Row], entries: [Entry]) -> Text {
+  template
+    .replace("NONE", saved_balance(0))
+    .replace("ALL", saved_balance(Price.units(entries.sum(entry => entry.amount().units))))
+    .replace("ROWS", rows.map(row => row.saved()).join(","))
+    .replace("LINES", entries.map(entry => entry.saved()).join(","))
+}
+
+fn is_sound(rows: [Row], entries: [Entry]) -> Bool {
+  paid = entries.filter(entry => entry.is_creator)
+  paid.all(entry => rows.count(row => entry.who == row.who) == 1)
+    and rows.all(
+      row => paid.count(entry => entry.who == row.who) == 1
+        and paid.any(entry => entry.who == row.who and entry.exact == row.gets)
+        and Int(row.gets) <= Int(row.cash_value)
+    )
+}
+
+fn expect_read_if_sound(rows: [Row], entries: [Entry]) {
+  read_back = json.try_decode<Statement>(saved_with(rows, entries))
+  expect (read_back is not none) == is_sound(rows, entries)
+  if read_back is some(statement) { expect report.statement_text(statement).ends_with("\n") }
+}
+
+test "a statement is read back just if its creators agree with its lines, and then it prints" (
+  matched: List<Row>,
+  row: Row,
+  entry: Entry,
+) {
+  rows = copy matched.first_items(3)
+  entries = rows.reversed().map(one => Entry { is_creator: true, who: one.who, exact: one.gets })
+
+  // These are tried as they are, with one more, with one in place of another, and twice over.
+  for new_rows in [rows, rows + [row], [row] + rows.last_items(2), rows + rows] {
+    for new_entries in [
+      entries,
+      entries + [entry],
+      [entry] + entries.last_items(2),
+      entries + entries,
+    ] {
+      expect_read_if_sound(new_rows, new_entries)
+    }
+  }
 }

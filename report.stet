@@ -208,6 +208,8 @@ fn amount(money: Money, places: Places) -> Text {
 fn cents(price: Price) -> Text { price.text().with_commas() }
 
 fn percent_of(part: Money, total: Money) -> Text {
-  tenths = part.units.mul_div(1000, total.units, :half_up) else panic("a share is part of a total")
+  proved require part <= total and total > 0
+
+  tenths = part.units.mul_div(1000, total.units, :half_up) else never
   "{tenths / 10}.{tenths % 10}"
 }
