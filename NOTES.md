@@ -27,6 +27,8 @@ None.
 12. Events that I enter one at a time get just the receipts, and the first refusal, that a history
     of them gets. No gift spends coins dated after it.
 13. Names that match have one line in each role, with nothing missed or counted twice.
+14. Every statement that the program writes can be read back, and any that's read back prints
+    without a crash.
 
 ## Other rules
 - A free coin earns nobody anything.

@@ -123,6 +123,18 @@ For a statement, call `Statement.of(history, Period { from, to })`, or leave the
 [statement.stet](statement.stet), and `Period` is in [dates.stet](dates.stet). Print it with
 `report.statement_text` or `json.encode`.
 
+`json.decode_strict<Statement>` reads a saved statement back. It refuses one unless:
+- Opening plus Bought minus Spent is Closing, the Amounts add up to Spent's cash, and each is less
+  than a cent from its Exact.
+- The table of creators and the creators' lines have the same names, spelled alike and once each.
+- Each creator's `gets` is their line's Exact, and no more than their cash value.
+
+Reading back doesn't show that a statement is true to any history, so edits that agree with each
+other get through. Nor does it check the period, the order of rows and lines, a creator's gifts and
+coins, or that the creators' cash values or the Exacts add up to Spent. It doesn't check the other
+roles' names, or that App and Tax have one line each. Two spellings of one name may have separate
+rows, as they do in a statement that was saved before names matched.
+
 ## Rounding
 
 A coin is worth about a cent, so receipts are kept in millionths. The library rounds running totals,
@@ -212,6 +224,10 @@ table: the coins of one kind that the gift took from one purchase.
 - One period's Closing is the Opening of the period that starts next day.
 - A statement is refused just when its history is, when undated events are given a first or last
   day, or when a count on it would pass 2^63 - 1.
+- Every statement passes the checks that are listed for reading one back. The check of the creators
+  refuses just the tables that break those rules.
+- A printed percent is of a part that's no more than its total, also on a statement that was read
+  back.
 
 **Overflow**
 - In the library and the command, no arithmetic overflows and no index or value is out of range,
@@ -230,7 +246,7 @@ table: the coins of one kind that the gift took from one purchase.
 - The proofs start from a history that has been read, and end at the receipts or the statement,
   before those are printed. They take the standard library's claims as given.
 - They cover calls that return. Running out of memory isn't ruled out, nor is a panic inside the
-  standard library, or the two in report.stet, for a percent or a table that can't be worked out.
+  standard library, or the one in report.stet, for a table that can't be laid out.
 
 ## What's only tested
 
@@ -247,6 +263,8 @@ table: the coins of one kind that the gift took from one purchase.
 - That a flat fee is refused just when the price can't cover it. What the price leaves for it is
   proved.
 - That the stores' Exacts on a statement for each day add up to the fees of the packs spent.
+- That a statement's JSON reads back unchanged, and that one which is read back prints. One with
+  200,000 creators is read in under a second.
 - That another project can add the library and use each of its public modules.
 - A long history, through the built program. By hand, a million purchases and a million gifts take
   about 3 seconds and 1 GB of memory, or 2 GB with `--json`. Their statement, with a million

@@ -3,7 +3,7 @@ pub module
 
 import ./gifts { Receipt, cash_value_of }
 import ./ledger { only_if }
-import ./lines { first_spelling }
+import ./lines { Line, are_lines_for, first_spelling }
 import ./money { Money }
 import ./names { Keys, Name, key_of }
 import ./packs { Coins }
@@ -14,7 +14,7 @@ pub data CreatorTotal {
   coins: Coins = 0,
   cash_value: Money = 0,
   gets: Money = 0,  // As the creator, and not as a co-host or an agency.
-}
+} where gets <= cash_value, "gets is more than cash_value"
 
 spec fn is_sent_to(receipt: Receipt, key: Text?) -> Bool {
   key_of(receipt.shares.creator.name) == key
@@ -67,8 +67,6 @@ internal fn creators_on(receipts: [Receipt], edit keys: Keys) -> List<CreatorTot
       by_key.get(key)?.name == first_spelling(receipts[..at], :creator, key)
     }
 
-    invariant every _, so_far in by_key { so_far.gets <= so_far.cash_value }
-
     creator = receipt.shares.creator
     prove coins_sent_to(key_of(creator.name), receipts[..at]) + receipt.coins
       <= coins_sent_to(key_of(creator.name), receipts)
@@ -88,4 +86,102 @@ internal fn creators_on(receipts: [Receipt], edit keys: Keys) -> List<CreatorTot
   totals = by_key.values().sorted_by(total => (-total.gets.units, total.name[..]))
   prove every key, _ in by_key { totals.any(total => key_of(total.name) == key) }
   totals
+}
+
+spec fn is_line_of(line: Line, total: CreatorTotal) -> Bool {
+  line.role == :creator and line.name == total.name and line.exact == total.gets
+}
+
+// Whether the totals and the creators' lines have the same names, once each, and the same amounts.
+pub spec fn pair_up(totals: [CreatorTotal], lines: [Line]) -> Bool {
+  opaque
+
+  (every j in 0..totals.size {
+    every i in 0..j { totals[i].name != totals[j].name }
+  })
+    and (every j in 0..lines.size {
+      every i in 0..j {
+        lines[i].role != :creator or lines[j].role != :creator or lines[i].name != lines[j].name
+      }
+    })
+    and (every total in totals { lines.any(line => is_line_of(line, total)) })
+    and every line in lines {
+      line.role != :creator or totals.any(total => is_line_of(line, total))
+    }
+}
+
+internal type Mismatch = repeated_total | line_without_total | total_without_line
+
+// This is run on each statement that's read back, where `pair_up` would take quadratic time. Names
+// are compared as they're spelled, since an older statement may have a line for each spelling.
+internal fn find_mismatch(totals: [CreatorTotal], lines: [Line]) -> Mismatch? {
+  claim (result is none) == pair_up(totals, lines) by { unfold pair_up(totals, lines) }
+
+  var unpaired = Map<Name, Money>()
+  for at, total in totals {
+    invariant every name: Name {
+      unpaired.has(name) == totals[..at].any(each => each.name == name)
+    }
+
+    invariant every each in totals[..at] { unpaired.get(each.name) == each.gets }
+
+    invariant every j in 0..at {
+      every i in 0..j { totals[i].name != totals[j].name }
+    }
+
+    if unpaired.has(total.name) { return :repeated_total }
+    unpaired[total.name] = total.gets
+  }
+
+  spec all = unpaired
+  for at, line in lines {
+    invariant every name: Name {
+      is_paired = lines[..at].any(each => each.role == :creator and each.name == name)
+      unpaired.get(name) == if is_paired { none } else { all.get(name) }
+    }
+
+    invariant every each in lines[..at] {
+      each.role != :creator or (each.name is some(name) and all.get(name) == each.exact)
+    }
+
+    invariant every j in 0..at {
+      every i in 0..j {
+        lines[i].role != :creator or lines[j].role != :creator or lines[i].name != lines[j].name
+      }
+    }
+
+    if line.role != :creator { continue }
+    name = line.name else return :line_without_total
+    if unpaired.swap_remove(name) != line.exact { return :line_without_total }
+  }
+
+  prove every line in lines {
+    line.role != :creator or totals.any(total => is_line_of(line, total))
+  }
+
+  prove every total in totals {
+    unpaired.has(total.name) != lines.any(line => is_line_of(line, total))
+  }
+
+  prove every name, _ in unpaired { totals.any(total => total.name == name) }
+  if unpaired.is_empty() { none } else { :total_without_line }
+}
+
+// So every statement that's written passes that check.
+pub proof fn creators_pair_up(totals: [CreatorTotal], lines: [Line], receipts: [Receipt]) {
+  require are_creators_on(totals, receipts) and are_lines_for(lines, receipts)
+
+  claim pair_up(totals, lines)
+
+  unfold are_creators_on(totals, receipts)
+  unfold are_lines_for(lines, receipts)
+  unfold pair_up(totals, lines)
+  prove every total in totals {
+    lines.any(line => line.role == :creator and key_of(line.name) == key_of(total.name))
+  }
+
+  prove every total in totals { lines.any(line => is_line_of(line, total)) }
+  prove every line in lines {
+    line.role != :creator or totals.any(total => key_of(line.name) == key_of(total.name))
+  }
 }

@@ -7,7 +7,9 @@ import json { Json }
 import time
 import ./balance { Balance, bought_in, held_after, spent_on }
 import ./cents { is_within_a_cent }
-import ./creators { CreatorTotal, are_creators_on, coins_sent_to, creators_on }
+import ./creators {
+  CreatorTotal, are_creators_on, coins_sent_to, creators_on, creators_pair_up, find_mismatch,
+}
 import ./dates { Day, Period, are_in_order }
 import ./gifts { Receipt, cash_value_of }
 import ./history {
@@ -38,6 +40,8 @@ pub type Statement {
       < line.amount.units * millionths_per_cent - line.exact.units
       < millionths_per_cent
   }
+  claim find_mismatch(@creators, @lines) is none,
+    "the table of creators doesn't agree with their lines"
 
 pub Statement is Json
 
@@ -145,6 +149,7 @@ pub fn Statement.of(history: History, period: Period = Period {}) -> Statement
   var keys = Keys.new()
   creators = creators_on(within, edit keys) else fail NoStatement.count_too_large
   lines = lines_for(within, spent.cash, edit keys)
+  proof creators_pair_up(creators, lines, within)
   Statement { from: period.from, to: period.to, opening, bought, spent, closing, creators, lines }
 }
 

@@ -29,7 +29,7 @@ stet add "$library" video/gifts
 cat > src/main.tests <<'END'
 import time
 import video/gifts { Gift, Terms, Viewer }
-import video/gifts/dates { Day, Period }
+import video/gifts/dates { DateOutOfTurn, Day, Period }
 import video/gifts/history { Event, History }
 import video/gifts/packs { Purchase }
 import video/gifts/report
@@ -44,6 +44,12 @@ test "an app can trace a gift" {
   var viewer = Viewer.new()
   viewer.buy(pack)
   expect viewer.send(gift, terms).shares.creator.amount == 0.35
+}
+
+test "an app can tell that an event was refused for its date" {
+  var viewer = Viewer.new()
+  viewer.buy(Purchase { ..pack, date: Day(time.Date { year: 2026, month: 12, day: 1 }) })
+  expect viewer.send(gift, terms) fails DateOutOfTurn.missing
 }
 
 test "an app can give a flat fee" {
