@@ -381,6 +381,18 @@ test "a store's name can have 200 letters of two bytes each, but not 201" with s
   })
 }
 
+test "a name that's cut inside an emoji is refused, and the message says where" with scenarios {
+  rose = rose_from(`"price": 1, "paid_coins": 100`)
+  with_tool(() => {
+    expect_refused(
+      rose.replace("Mia", `Mia \ud83c`),
+      `"events[1].to.creator": has half of a surrogate pair`,
+    )
+    expect run_command("", input: history_of(rose.replace("Mia", `Mia \ud83c\udf39`))).stdout
+      .starts_with("Rose, 1 coin: Mia \u{1f339} gets 0.005")
+  })
+}
+
 test "purchases that can't be added up are refused" with scenarios {
   huge = `{"type": "purchase", "store": "Reward", "bonus_coins": 9223372036854775807}`
   with_tool(
