@@ -393,6 +393,28 @@ test "a name that's cut inside an emoji is refused, and the message says where" 
   })
 }
 
+// Each name and date in this history is written as its path.
+const every_text = `{"type": "purchase", "date": "events[0].date", "store": "events[0].store",`
+  + `"bonus_coins": 1}, {"date": "events[1].date", "name": "events[1].name", "coins": 1, "to": {`
+  + `"creator": "events[1].to.creator", "agency": {"name": "events[1].to.agency.name",`
+  + `"percent": 1}, "cohosts": [{"name": "events[1].to.cohosts[0].name", "percent": 1},`
+  + `{"name": "events[1].to.cohosts[1].name", "percent": 1}]}, "type": "gift"}`
+
+test "whatever is wrong with a name or a date, the message has its path" with scenarios {
+  paths = every_text.split('"').filter(word => word.starts_with("events["))
+  path = paths[each(0..paths.size)]
+  bad = each(`"Mia \ud83c"`, `"\udf39 Mia"`, `"\ud83c\ud83c\udf39"`, `""`, "7", "[]", `{}`)
+
+  // A date is a good name too.
+  var events = every_text.replace("\"{path}\"", bad)
+  for other in paths { events = events.replace(other, "2026-12-01") }
+  with_tool(() => {
+    result = run_command("", input: history_of(events))
+    expect (result.exit_code, result.stdout) == (1, "")
+    expect result.stderr.starts_with("gift-trace: \"{path}\": ")
+  })
+}
+
 test "purchases that can't be added up are refused" with scenarios {
   huge = `{"type": "purchase", "store": "Reward", "bonus_coins": 9223372036854775807}`
   with_tool(
