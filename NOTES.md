@@ -44,8 +44,8 @@ None.
   is its history.
 - All amounts are in one currency. A price or a flat fee with more than two decimal places is
   refused.
-- A name has from 1 to 200 Unicode code points. Any other is refused, and the message names the
-  field.
+- A name has from 1 to 200 Unicode code points. Any other is refused, as is a name or a date with
+  half of a surrogate pair, and the message names the event and the field.
 - A percent is from 0 to 100, with up to four decimal places. A gift's co-hosts can't have more than
   100 between them.
 - A price, a flat fee or a percent may also be written as a JSON string, such as "4.99".

@@ -37,7 +37,15 @@ fn main() -> u8 {
     return report_error(2, "{e}")
   }
 
-  output = output_for(input, options) catch e { return report_error(1, "{e}") }
+  output = output_for(input, options) catch e {
+    message = match e {
+      json.Error(problem) => describe(problem)
+      else => "{e}"
+    }
+
+    return report_error(1, message)
+  }
+
   io.write_stdout(output) catch e { return report_error(3, "the output is incomplete: {e}") }
   0
 }
@@ -57,6 +65,12 @@ fn output_for(take input: List<u8>, options: Options) -> Text {
 // The reading is strict, so that a misspelled fee is refused and isn't taken as no fee.
 // This takes the input, so that its memory is freed before the output is built.
 fn read_history(take input: List<u8>) -> History { json.decode_strict<History>(input) }
+
+// An error's own text is meant for a log, and has a * for any part of the path that may be private.
+// The viewer wrote the history, so they're shown that part too.
+fn describe(problem: json.Error) -> Text {
+  if problem.logged_path().has('*') { problem.public_message() } else { "{problem}" }
+}
 
 fn report_error(exit_code: u8, message: Str) -> u8 {
   io.report(exit_code, "gift-trace: {system.unquoted_line(message)}")
