@@ -77,6 +77,25 @@ test "a name can't add a line to a receipt" {
   expect report.lines().size == 10
 }
 
+fn ten_coins(gift: Str, creator: Str) -> Receipt {
+  var viewer = Viewer.new()
+  viewer.buy(Purchase { store: "Web", price: 1, paid_coins: 100 })
+  terms = Terms { spending_order: :paid_first, app_percent: 50 }
+  viewer.send(Gift { name: gift, coins: 10, to: Recipients { creator } }, terms)
+}
+
+test "a headline leaves out direction marks" {
+  mark = each("\u{200f}", "\u{200e}", "\u{61c}")
+  receipt = each(ten_coins("Rose", "{mark}שרה"), ten_coins("{mark}Rose", "שרה"))
+  expect text(receipt).lines()[0] == "Rose, 10 coins: שרה gets 0.05 of the 0.10 paid (50.0%)"
+}
+
+test "a line break or a direction override is replaced in the headline and the tables" {
+  lines = text(ten_coins("Rose", each("a\nb", "a\u{202e}b"))).lines()
+  expect lines[0] == "Rose, 10 coins: a\u{fffd}b gets 0.05 of the 0.10 paid (50.0%)"
+  expect lines[8] == "Creator: a\u{fffd}b  0.05"
+}
+
 test "each co-host has a line, in order, and no partner's name can add another" {
   var viewer = Viewer.new()
   viewer.buy(Purchase { store: "Web", price: 10, paid_coins: 1 })
