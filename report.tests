@@ -96,6 +96,31 @@ test "a line break or a direction override is replaced in the headline and the t
   expect lines[8] == "Creator: a\u{fffd}b  0.05"
 }
 
+// Expects a name to be shown in a headline, and measured for its row, as a table shows it.
+fn expect_shown_as_in_tables(name: Str) {
+  shown = format_rows([["<{name}>"]], []).trim_suffix("\n")
+  expect text(ten_coins("<{name}>", "<{name}>")).lines()[0]
+    == "{shown}, 10 coins: {shown} gets 0.05 of the 0.10 paid (50.0%)"
+  expect report_of(Purchase { store: "Reward", bonus_coins: 1 }, "Rose", "<{name}>").lines()[0]
+    == "Rose, 1 coin: no cash value, so {shown} gets nothing"
+
+  widest = "<{name}>" + "x".repeat(80 - unicode.display_width(shown))
+  expect is_narrow([widest]) and not is_narrow(["{widest}x"])
+}
+
+test "any name is shown and measured as the tables show it" (letters: [Char; 6]) {
+  expect_shown_as_in_tables(letters.map(letter => "{letter}").join(""))
+}
+
+test "so is each character that's invisible or unsafe to print" {
+  for code in 0..=0xffff {
+    letter = Char.of(u32(code)) else continue
+    if letter.is_unsafe_to_print() or unicode.is_default_ignorable(letter) {
+      expect_shown_as_in_tables("{letter}")
+    }
+  }
+}
+
 test "each co-host has a line, in order, and no partner's name can add another" {
   var viewer = Viewer.new()
   viewer.buy(Purchase { store: "Web", price: 10, paid_coins: 1 })
