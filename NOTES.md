@@ -60,6 +60,8 @@ None.
   pack makes that up.
 - On a printed receipt or statement, a row whose label is over 80 columns wide isn't lined up with
   the others.
+- A printed name leaves out direction marks, and has U+FFFD for each control character, line break
+  or direction override, in a headline as in a table.
 - Coins don't expire, and there are no refunds.
 - A date of `null` counts as left out, as an agency of `null` does.
 - A refused event changes nothing, and its date doesn't count. If both its date and its coins are at

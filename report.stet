@@ -8,6 +8,7 @@ import ./creators { CreatorTotal }
 import ./gifts { Receipt }
 import ./lines { Line, Role }
 import ./money { Money, Price }
+import ./names { without_direction_marks }
 import ./statement { Statement }
 
 // A cell that's wider than a terminal can't be lined up with anything.
@@ -62,8 +63,11 @@ fn headline(receipt: Receipt, places: Places) -> Text {
       + " ({percent_of(creator.amount, receipt.cash_value)}%)"
   }
 
-  printf.replace_control_chars("{receipt.gift}, {coins}: {outcome}")
+  as_in_a_table("{receipt.gift}, {coins}: {outcome}")
 }
+
+// What `unicode.format_table` prints for this text.
+fn as_in_a_table(raw: Str) -> Text { printf.replace_control_chars(without_direction_marks(raw)) }
 
 fn coins_table(receipt: Receipt, places: Places) -> Text {
   var rows: List<List<Text>> = [["Purchase", "Kind", "Coins", "Cash", "Tax", "Store fee"]]
@@ -196,7 +200,7 @@ fn format_rows(rows: [List<Text>], alignments: [unicode.Align]) -> Text {
 fn is_narrow(row: [Text]) -> Bool {
   row.all(
     cell => cell.size <= widest_padded_cell
-      or unicode.display_width(printf.replace_control_chars(cell)) <= widest_padded_cell
+      or unicode.display_width(as_in_a_table(cell)) <= widest_padded_cell
   )
 }
 
