@@ -115,7 +115,7 @@ internal type Mismatch = repeated_total | line_without_total | total_without_lin
 // This is run on each statement that's read back, where `pair_up` would take quadratic time. Names
 // are compared as they're spelled, since an older statement may have a line for each spelling.
 internal fn find_mismatch(totals: [CreatorTotal], lines: [Line]) -> Mismatch? {
-  claim (result is none) == pair_up(totals, lines) by { unfold pair_up(totals, lines) }
+  claim (result is none) == pair_up(totals, lines)
 
   var unpaired = Map<Name, Money>()
   for at, total in totals {
@@ -155,14 +155,6 @@ internal fn find_mismatch(totals: [CreatorTotal], lines: [Line]) -> Mismatch? {
     if unpaired.swap_remove(name) != line.exact { return :line_without_total }
   }
 
-  prove every line in lines {
-    line.role != :creator or totals.any(total => is_line_of(line, total))
-  }
-
-  prove every total in totals {
-    unpaired.has(total.name) != lines.any(line => is_line_of(line, total))
-  }
-
   prove every name, _ in unpaired { totals.any(total => total.name == name) }
   if unpaired.is_empty() { none } else { :total_without_line }
 }
@@ -174,7 +166,6 @@ pub proof fn creators_pair_up(totals: [CreatorTotal], lines: [Line], receipts: [
   claim pair_up(totals, lines)
 
   unfold are_creators_on(totals, receipts)
-  unfold are_lines_for(lines, receipts)
   unfold pair_up(totals, lines)
   prove every total in totals {
     lines.any(line => line.role == :creator and key_of(line.name) == key_of(total.name))
