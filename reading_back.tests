@@ -49,6 +49,28 @@ test "a statement reads back whatever its names, and with the most that can be c
   expect json.encode(json.decode_strict<Statement>(json.pretty(saved))) == saved
 }
 
+test "a statement with any one number made extreme is refused, or else it prints" {
+  extreme = each(
+    "-9223372036854775808",
+    "9223372036854775807",
+    "92233720368547758.07",
+    "9223372036854.775807",
+    "0",
+  )
+
+  lines = json.pretty(json.encode(one_gift())).lines()
+  for at, line in lines {
+    (label, rest) = line.cut(':')
+    value = (rest else continue).trim().trim_suffix(",")
+    if value.to_float() is none { continue }
+    var edited = lines.map(kept => "{kept}")
+    edited[at] = line.replace("{label}: {value}", "{label}: {extreme}")
+    statement = json.try_decode<Statement>(edited.join("\n")) else continue
+    expect report.statement_text(statement).lines().size
+      == report.statement_text(one_gift()).lines().size
+  }
+}
+
 // There are few of these, so that a row and a line often agree. A statement from before names
 // matched may have both of Mia's spellings.
 table Who | written: Str {
