@@ -64,8 +64,7 @@ None.
   or direction override, in a headline as in a table.
 - Coins don't expire, and there are no refunds.
 - A date of `null` counts as left out, as an agency of `null` does.
-- A refused event changes nothing, and its date doesn't count. If both its date and its coins are at
-  fault, the reason is its date.
+- If both an event's date and its coins are at fault, the reason that's given is its date.
 - A history with no events has a statement for any period.
 - The counts that can make a statement too large are Bought's or Spent's coins of one kind, and one
   creator's coins. Totals that it doesn't show may be any size.

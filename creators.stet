@@ -110,6 +110,8 @@ pub spec fn pair_up(totals: [CreatorTotal], lines: [Line]) -> Bool {
     }
 }
 
+// A Bool wouldn't do for Statement's claim, which could only use one from code that's proved to
+// return, and a Map can fill up.
 internal type Mismatch = repeated_total | line_without_total | total_without_line
 
 // This is run on each statement that's read back, where `pair_up` would take quadratic time. Names
