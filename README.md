@@ -244,7 +244,8 @@ table: the coins of one kind that the gift took from one purchase.
   daily Amounts give the store 1.00 in all and the creator nothing, though they got 0.35 and 0.325.
   To total several periods, add up the Exacts, or ask for one statement that covers them all.
 - The proofs start from a history that has been read, and end at the receipts or the statement,
-  before those are printed. They take the standard library's claims as given.
+  before those are printed. The rules above on reading a statement back are the exception. They all
+  take the standard library's claims as given.
 - They cover calls that return. Running out of memory isn't ruled out, nor is a panic inside the
   standard library, or the one in report.stet, for a table that can't be laid out.
 
