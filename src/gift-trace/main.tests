@@ -9,12 +9,36 @@ fn with_tool(scene: fn()) {
   scenarios.run(main, autostart: false, files: [("galaxy.json", galaxy)], scene)
 }
 
-fn history_of(events: Str, order: Str = "paid_first") -> Text {
-  `{"terms": {"spending_order": "` + order + `", "app_percent": 50}, "events": [` + events + "]}"
+// These three write a history's JSON. They escape nothing, so that a test can write it wrongly.
+fn history_json(events: [Text], order: Str = "paid_first") -> Text {
+  terms = `{"spending_order": "` + order + `", "app_percent": 50}`
+  `{"terms": ` + terms + `, "events": [` + events.join(", ") + "]}"
 }
 
-fn expect_refused(events: Str, message: Str, options: Str = "") {
-  expect run_command(options, input: history_of(events))
+fn purchase_json(fields: Str, store: Str = "Web", date: Str = "") -> Text {
+  event_json("purchase", date, `"store": "` + store + `", ` + fields)
+}
+
+// `partners` has any more fields of `to`, such as its agency.
+fn gift_json(
+  coins: Int,
+  creator: Str = "Mia",
+  name: Str = "Rose",
+  partners: Str = "",
+  date: Str = "",
+) -> Text {
+  to = `"creator": "` + creator + `"` + if partners.is_empty() { "" } else { ", {partners}" }
+  event_json("gift", date, `"name": "` + name + `", "coins": ` + "{coins}" + `, "to": {` + to + "}")
+}
+
+// An empty date is left out.
+fn event_json(kind: Str, date: Str, fields: Str) -> Text {
+  dated = if date.is_empty() { "" } else { `"date": "` + date + `", ` }
+  `{"type": "` + kind + `", ` + dated + fields + "}"
+}
+
+fn expect_refused(events: [Text], message: Str, options: Str = "") {
+  expect run_command(options, input: history_json(events))
     == CommandResult { exit_code: 1, stderr: "gift-trace: {message}\n" }
 }
 
@@ -59,18 +83,8 @@ test "receipts can be printed as JSON" with scenarios {
   })
 }
 
-// A purchase with these fields, and then a Rose to Mia.
-fn rose_from(fields: Str, coins: Int = 1) -> Text {
-  `{"type": "purchase", "store": "Web", `
-    + fields
-    + "},"
-    + `{"type": "gift", "name": "Rose", "to": {"creator": "Mia"}, "coins": `
-    + "{coins}"
-    + "}"
-}
-
 test "a receipt shows parts of a cent" with scenarios {
-  input = history_of(rose_from(`"price": 1.00, "paid_coins": 100`))
+  input = history_json([purchase_json(`"price": 1.00, "paid_coins": 100`), gift_json(1)])
   expected = """
     Rose, 1 coin: Mia gets 0.005 of the 0.010 paid (50.0%)
 
@@ -92,14 +106,16 @@ test "a receipt shows parts of a cent" with scenarios {
 
 test "the headline's percent keeps one place" with scenarios {
   pack = `"price": 0.99, "paid_coins": 70, "tax_percent": 20, "store_fee_percent": 30`
+  input = history_json([purchase_json(pack), gift_json(1)])
   with_tool(() => {
-    expect run_command("", input: history_of(rose_from(pack))).stdout.lines()[0]
+    expect run_command("", input: input).stdout.lines()[0]
       == "Rose, 1 coin: Mia gets 0.004071 of the 0.014143 paid (28.8%)"
   })
 }
 
 test "if tax takes the whole price, there's no fee" with scenarios {
   pack = `"price": 0.01, "paid_coins": 1, "tax_percent": 100, "store_fee_percent": 30`
+  input = history_json([purchase_json(pack), gift_json(1)])
   expected = """
     Rose, 1 coin: Mia gets 0.00 of the 0.01 paid (0.0%)
 
@@ -114,14 +130,11 @@ test "if tax takes the whole price, there's no fee" with scenarios {
 
     """
   with_tool(() => {
-    expect run_command("", input: history_of(rose_from(pack))) == CommandResult { stdout: expected }
+    expect run_command("", input: input) == CommandResult { stdout: expected }
   })
 }
 
 const web_pack = `"price": 0.99, "paid_coins": 70, "store_fee_percent": 2.9`
-
-// A purchase of that pack with any more fields, and then a Rose of all its coins.
-fn whole_web_pack(more: Str) -> Text { history_of(rose_from(web_pack + more, coins: 70)) }
 
 test "a flat fee is a part of the store's fee" with scenarios {
   expected = """
@@ -137,9 +150,9 @@ test "a flat fee is a part of the store's fee" with scenarios {
     Cash value    0.99
 
     """
+  input = history_json([purchase_json(web_pack + `, "store_fee_flat": 0.30`), gift_json(70)])
   with_tool(() => {
-    expect run_command("", input: whole_web_pack(`, "store_fee_flat": 0.30`))
-      == CommandResult { stdout: expected }
+    expect run_command("", input: input) == CommandResult { stdout: expected }
   })
 }
 
@@ -157,7 +170,8 @@ test "with a flat fee of 0, or none, the store has just its percent" with scenar
     Cash value    0.99
 
     """
-  input = whole_web_pack(each(`, "store_fee_flat": 0`, ""))
+  flat_fee = each(`, "store_fee_flat": 0`, "")
+  input = history_json([purchase_json(web_pack + flat_fee), gift_json(70)])
   with_tool(() => {
     expect run_command("", input: input) == CommandResult { stdout: expected }
   })
@@ -196,9 +210,12 @@ test "a flat fee that's written wrongly is refused as a price is" with scenarios
   )
 
   with_tool(() => {
-    expect_refused(rose_from(`"price": ` + written), `"events[0].price": ` + problem)
     expect_refused(
-      rose_from(web_pack + `, "store_fee_flat": ` + written),
+      [purchase_json(`"price": ` + written), gift_json(1)],
+      `"events[0].price": ` + problem,
+    )
+    expect_refused(
+      [purchase_json(web_pack + `, "store_fee_flat": ` + written), gift_json(1)],
       `"events[0].store_fee_flat": ` + problem,
     )
   })
@@ -218,7 +235,7 @@ test "a flat fee that the price can't cover is refused" with scenarios {
   options = each("", "--statement")
   with_tool(
     () => expect_refused(
-      rose_from(pack + `, "store_fee_flat": ` + flat_fee),
+      [purchase_json(pack + `, "store_fee_flat": ` + flat_fee), gift_json(1)],
       `"events[0]": store_fee_flat is more than the price leaves after tax and the percent fee`,
       options,
     )
@@ -226,12 +243,12 @@ test "a flat fee that the price can't cover is refused" with scenarios {
 }
 
 test "the most that can be paid is printed exactly, and a cent more is refused" with scenarios {
-  events = rose_from(`"price": 9223372036854.77, "paid_coins": 1`)
+  events: List<Text> = [purchase_json(`"price": 9223372036854.77, "paid_coins": 1`), gift_json(1)]
   with_tool(() => {
-    expect run_command("", input: history_of(events)).stdout.lines()[0]
+    expect run_command("", input: history_json(events)).stdout.lines()[0]
       == "Rose, 1 coin: Mia gets 4,611,686,018,427.385 of the 9,223,372,036,854.770 paid (50.0%)"
     expect_refused(
-      events + `, {"type": "purchase", "store": "Web", "price": 0.01, "paid_coins": 1}`,
+      events + [purchase_json(`"price": 0.01, "paid_coins": 1`)],
       `"events[2]": the purchases add up to more coins or money than can be counted`,
     )
   })
@@ -239,13 +256,14 @@ test "the most that can be paid is printed exactly, and a cent more is refused" 
 
 // A pack with bonus coins, a second pack, and then two gifts. Each order spends them differently.
 fn two_gifts(order: Str) -> Text {
-  history_of(
-    `{"type": "purchase", "store": "Phone", "price": 4, "paid_coins": 2, "bonus_coins": 1},`
-      + `{"type": "purchase", "store": "Web", "price": 1, "paid_coins": 1},`
-      + `{"type": "gift", "name": "Tulip", "coins": 1, "to": {"creator": "Mia"}},`
-      + `{"type": "gift", "name": "Rose", "coins": 2, "to": {"creator": "Leo"}}`,
-    order,
-  )
+  events = [
+    purchase_json(`"price": 4, "paid_coins": 2, "bonus_coins": 1`, store: "Phone"),
+    purchase_json(`"price": 1, "paid_coins": 1`),
+    gift_json(1, name: "Tulip"),
+    gift_json(2, creator: "Leo"),
+  ]
+
+  history_json(events, order)
 }
 
 test "several receipts are printed oldest first, with a blank line between them" with scenarios {
@@ -285,7 +303,7 @@ table Spending | printed: Str {
   bonus_first  | "Tulip: #1 1 bonus; Rose: #1 2 paid"
 }
 
-fn coins_spent(receipt: Receipt) -> Text {
+fn summary(receipt: Receipt) -> Text {
   draws = receipt.draws.map(draw => "#{draw.purchase_number} {draw.coins} {draw.kind.name}")
   "{receipt.gift}: {draws.join(", ")}"
 }
@@ -295,26 +313,27 @@ test "coins are spent in the history's spending order" with scenarios {
   with_tool(() => {
     result = run_command("--json", input: two_gifts(order.name))
     receipts = json.decode<List<Receipt>>(result.stdout)
-    expect receipts.map(receipt => coins_spent(receipt)).join("; ") == order.printed
+    expect receipts.map(receipt => summary(receipt)).join("; ") == order.printed
   })
 }
 
 test "a history with no gifts has no receipts" with scenarios {
   with_tool(() => {
-    expect run_command("", input: history_of("")) == CommandResult {}
-    expect run_command("--json", input: history_of("")) == CommandResult { stdout: "[]\n" }
+    expect run_command("", input: history_json([])) == CommandResult {}
+    expect run_command("--json", input: history_json([])) == CommandResult { stdout: "[]\n" }
   })
 }
 
 test "a gift can't spend coins that are bought after it" with scenarios {
+  events = [
+    purchase_json(`"bonus_coins": 2`),
+    gift_json(1),
+    gift_json(2, name: "Tulip"),
+    purchase_json(`"bonus_coins": 9`),
+  ]
+
   with_tool(
-    () => expect_refused(
-      `{"type": "purchase", "store": "Reward", "bonus_coins": 2},`
-        + `{"type": "gift", "name": "Rose", "coins": 1, "to": {"creator": "Mia"}},`
-        + `{"type": "gift", "name": "Tulip", "coins": 2, "to": {"creator": "Mia"}},`
-        + `{"type": "purchase", "store": "Reward", "bonus_coins": 9}`,
-      `"events[2]": the gift costs 2 coins, but the viewer has 1`,
-    )
+    () => expect_refused(events, `"events[2]": the gift costs 2 coins, but the viewer has 1`)
   )
 }
 
@@ -330,39 +349,27 @@ table BadPurchase | fields: Str                       | message: Str {
 
 test "a purchase that makes no sense is refused" with scenarios {
   bad = each(BadPurchase.all)
-  with_tool(
-    () => expect_refused(
-      `{"type": "purchase", "store": "Web", ` + bad.fields + "}",
-      `"events[0]` + bad.message,
-    )
-  )
+  with_tool(() => expect_refused([purchase_json(bad.fields)], `"events[0]` + bad.message))
 }
 
 test "a gift that makes no sense is refused" with scenarios {
+  cohosts = `"cohosts": [{"name": "Leo", "percent": 60}, {"name": "Ana", "percent": 40.0001}]`
   with_tool(() => {
     expect_refused(
-      `{"type": "gift", "name": "Rose", "coins": 1, "to": {"creator": ""}}`,
+      [gift_json(1, creator: "")],
       `"events[0].to.creator": must have from 1 to 200 characters`,
     )
+    expect_refused([gift_json(0)], `"events[0].coins": must be at least 1`)
     expect_refused(
-      `{"type": "gift", "name": "Rose", "coins": 0, "to": {"creator": "Mia"}}`,
-      `"events[0].coins": must be at least 1`,
-    )
-    expect_refused(
-      `{"type": "gift", "name": "Rose", "coins": 1, "to": {"creator": "Mia", "cohosts": [`
-        + `{"name": "Leo", "percent": 60}, {"name": "Ana", "percent": 40.0001}]}}`,
+      [gift_json(1, partners: cohosts)],
       `"events[0].to.cohosts": the co-hosts' percents add up to more than 100`,
     )
   })
 }
 
-fn reward_from(store: Str) -> Text {
-  `{"type": "purchase", "store": "` + store + `", "bonus_coins": 4000}`
-}
-
 test "a very long store's name is refused, and isn't printed for each gift" with scenarios {
-  rose = `, {"type": "gift", "name": "Rose", "coins": 1, "to": {"creator": "Mia"}}`
-  input = history_of(reward_from("x".repeat(120_000)) + rose.repeat(3))
+  reward = purchase_json(`"bonus_coins": 4000`, store: "x".repeat(120_000))
+  input = history_json([reward, gift_json(1), gift_json(1), gift_json(1)])
   with_tool(() => {
     result = run_command("", input: input)
     expect (result.exit_code, result.stdout.size) == (1, 0)
@@ -372,23 +379,20 @@ test "a very long store's name is refused, and isn't printed for each gift" with
 }
 
 test "a store's name can have 200 letters of two bytes each, but not 201" with scenarios {
+  longest = purchase_json(`"bonus_coins": 4000`, store: "\u{e9}".repeat(200))
+  too_long = purchase_json(`"bonus_coins": 4000`, store: "\u{e9}".repeat(201))
   with_tool(() => {
-    expect run_command("", input: history_of(reward_from("\u{e9}".repeat(200)))) == CommandResult {}
-    expect_refused(
-      reward_from("\u{e9}".repeat(201)),
-      `"events[0].store": must have from 1 to 200 characters`,
-    )
+    expect run_command("", input: history_json([longest])) == CommandResult {}
+    expect_refused([too_long], `"events[0].store": must have from 1 to 200 characters`)
   })
 }
 
 test "a name that's cut inside an emoji is refused, and the message says where" with scenarios {
-  rose = rose_from(`"price": 1, "paid_coins": 100`)
+  pack = purchase_json(`"price": 1, "paid_coins": 100`)
+  (cut, whole) = (gift_json(1, creator: `Mia \ud83c`), gift_json(1, creator: `Mia \ud83c\udf39`))
   with_tool(() => {
-    expect_refused(
-      rose.replace("Mia", `Mia \ud83c`),
-      `"events[1].to.creator": has half of a surrogate pair`,
-    )
-    expect run_command("", input: history_of(rose.replace("Mia", `Mia \ud83c\udf39`))).stdout
+    expect_refused([pack, cut], `"events[1].to.creator": has half of a surrogate pair`)
+    expect run_command("", input: history_json([pack, whole])).stdout
       .starts_with("Rose, 1 coin: Mia \u{1f339} gets 0.005")
   })
 }
@@ -409,17 +413,17 @@ test "whatever is wrong with a name or a date, the message has its path" with sc
   var events = every_text.replace("\"{path}\"", bad)
   for other in paths { events = events.replace(other, "2026-12-01") }
   with_tool(() => {
-    result = run_command("", input: history_of(events))
+    result = run_command("", input: history_json([events]))
     expect (result.exit_code, result.stdout) == (1, "")
     expect result.stderr.starts_with("gift-trace: \"{path}\": ")
   })
 }
 
 test "purchases that can't be added up are refused" with scenarios {
-  huge = `{"type": "purchase", "store": "Reward", "bonus_coins": 9223372036854775807}`
+  huge = purchase_json(`"bonus_coins": 9223372036854775807`)
   with_tool(
     () => expect_refused(
-      "{huge}, {huge}",
+      [huge, huge],
       `"events[1]": the purchases add up to more coins or money than can be counted`,
     )
   )
@@ -455,20 +459,6 @@ test "dates change no receipt" with scenarios {
   })
 }
 
-// A reward and then a gift, with these dates as JSON. An empty one is left out.
-fn dated_pair(first: Str, second: Str) -> Text {
-  `{"type": "purchase", "store": "Reward", "bonus_coins": 1`
-    + date_field(first)
-    + "},"
-    + `{"type": "gift", "name": "Rose", "coins": 1, "to": {"creator": "Mia"}`
-    + date_field(second)
-    + "}"
-}
-
-fn date_field(date: Str) -> Text {
-  if date.is_empty() { "" } else { `, "date": "` + date + `"` }
-}
-
 table BadDates | first: Str   | second: Str  | message: Str {
   backwards    | "2026-12-02" | "2026-12-01" | `": its date, 2026-12-01, is earlier than the one before it, 2026-12-02`
   only_first   | "2026-12-01" | ""           | `": it needs a date, since the first event has one`
@@ -481,15 +471,16 @@ table BadDates | first: Str   | second: Str  | message: Str {
 test "an event with a bad date is refused" with scenarios {
   bad = each(BadDates.all)
   options = each("", "--statement")
-  with_tool(
-    () => expect_refused(dated_pair(bad.first, bad.second), `"events[1]` + bad.message, options)
-  )
+  events = [purchase_json(`"bonus_coins": 1`, date: bad.first), gift_json(1, date: bad.second)]
+  with_tool(() => expect_refused(events, `"events[1]` + bad.message, options))
 }
 
 test "dates can run from the year 1 to the year 9999" with scenarios {
+  dated = [purchase_json(`"bonus_coins": 1`, date: "0001-01-01"), gift_json(1, date: "9999-12-31")]
+  undated = [purchase_json(`"bonus_coins": 1`), gift_json(1)]
   with_tool(() => {
-    expect run_command("", input: history_of(dated_pair("0001-01-01", "9999-12-31")))
-      == run_command("", input: history_of(dated_pair("", "")))
+    expect run_command("", input: history_json(dated))
+      == run_command("", input: history_json(undated))
   })
 }
 
@@ -589,33 +580,31 @@ test "a first or last day is refused for undated events" with scenarios {
   })
 }
 
-fn dated_rose(date: Str, coins: Int) -> Text {
-  `{"type": "gift", "name": "Rose", "to": {"creator": "Mia"}, "coins": `
-    + "{coins}{date_field(date)}"
-    + "}"
-}
-
 test "an event that's refused after the period refuses the statement" with scenarios {
-  with_tool(
-    () => expect_refused(
-      dated_pair("2026-12-01", "2026-12-01") + ", " + dated_rose("2026-12-09", 1),
-      `"events[2]": the gift costs 1 coin, but the viewer has 0`,
-      "--statement --to 2026-12-01",
-    )
-  )
+  events = [
+    purchase_json(`"bonus_coins": 1`, date: "2026-12-01"),
+    gift_json(1, date: "2026-12-01"),
+    gift_json(1, date: "2026-12-09"),
+  ]
+
+  message = `"events[2]": the gift costs 1 coin, but the viewer has 0`
+  with_tool(() => expect_refused(events, message, "--statement --to 2026-12-01"))
 }
 
 test "a statement whose coins can't be counted is refused, but its receipts aren't" with scenarios {
-  events = `{"type": "purchase", "date": "2026-12-01", "store": "Reward",`
-    + `"bonus_coins": 9223372036854775807}, `
-    + dated_rose("2026-12-01", Int.max_value())
-    + `, {"type": "purchase", "date": "2026-12-02", "store": "Reward", "bonus_coins": 1}`
+  events = [
+    purchase_json(`"bonus_coins": 9223372036854775807`, date: "2026-12-01"),
+    gift_json(Int.max_value(), date: "2026-12-01"),
+    purchase_json(`"bonus_coins": 1`, date: "2026-12-02"),
+  ]
+
+  input = history_json(events)
   with_tool(() => {
-    expect run_command("", input: history_of(events)).stdout.lines()[0]
+    expect run_command("", input: input).stdout.lines()[0]
       == "Rose, 9,223,372,036,854,775,807 coins: no cash value, so Mia gets nothing"
-    expect run_command("--statement --to 2026-12-01", input: history_of(events)).stdout.lines()[4]
+    expect run_command("--statement --to 2026-12-01", input: input).stdout.lines()[4]
       == "Bought            0  9,223,372,036,854,775,807  0.00"
-    expect run_command("--statement --from 2026-12-02", input: history_of(events)).stdout.lines()[4]
+    expect run_command("--statement --from 2026-12-02", input: input).stdout.lines()[4]
       == "Bought            0            1  0.00"
     expect_refused(events, "the statement would have more coins than can be counted", "--statement")
   })
