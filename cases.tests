@@ -1,9 +1,10 @@
-// The histories that the tests of statements share.
+// Short ways to write events and histories, and two sample histories, for any of the library's
+// tests.
 import time
 import ./dates { Day, Period }
 import ./gifts { Gift, GiftCoins, Terms }
 import ./history { Event, History }
-import ./money { Price }
+import ./money { Percent, Price }
 import ./packs { Coins, Purchase }
 import ./sharing { Partner, Recipients }
 
@@ -15,20 +16,24 @@ pub fn day(text: Str) -> Day? {
 
 pub fn period(from: Str, to: Str) -> Period { Period { from: day(from), to: day(to) } }
 
-pub fn history_of(take events: List<Event>) -> History {
-  History { terms: Terms { spending_order: :paid_first, app_percent: 50 }, events }
+pub fn history_of(take events: List<Event>, app_percent: Percent = 50) -> History {
+  History { terms: Terms { spending_order: :paid_first, app_percent }, events }
 }
 
-pub fn pack(date: Str, price: Price, paid_coins: Coins) -> Event {
-  :purchase(Purchase { store: "Web", price, paid_coins, date: day(date) })
+pub fn pack(date: Str, price: Price, paid_coins: Coins, store: Str = "Web") -> Event {
+  :purchase(Purchase { store, price, paid_coins, date: day(date) })
 }
 
-pub fn reward(date: Str, bonus_coins: Coins) -> Event {
-  :purchase(Purchase { store: "Daily reward", bonus_coins, date: day(date) })
+pub fn reward(date: Str, bonus_coins: Coins, store: Str = "Daily reward") -> Event {
+  :purchase(Purchase { store, bonus_coins, date: day(date) })
 }
 
-pub fn gift(date: Str, creator: Str, coins: GiftCoins) -> Event {
-  :gift(Gift { name: "Rose", coins, to: Recipients { creator }, date: day(date) })
+pub fn gift(date: Str, creator: Str, coins: GiftCoins, name: Str = "Rose") -> Event {
+  shared_gift(date, Recipients { creator }, coins, name)
+}
+
+pub fn shared_gift(date: Str, to: Recipients, coins: GiftCoins, name: Str = "Rose") -> Event {
+  :gift(Gift { name, coins, to, date: day(date) })
 }
 
 // One pack, which is spent over three months.
@@ -47,7 +52,7 @@ pub fn winter() -> History {
   history_of([
     :purchase(purchase),
     gift("2026-11-30", "Mia", 1),
-    :gift(Gift { name: "Rose", coins: 30, to, date: day("2026-12-01") }),
+    shared_gift("2026-12-01", to, 30),
     gift("2026-12-31", "Mia", 9),
     gift("2027-01-01", "Mia", 35),
   ])

@@ -1,19 +1,15 @@
-import ./cases { history_of, period, reward, thirds, winter }
-import ./gifts { Gift, Terms, Viewer }
+import ./cases { gift, history_of, pack, period, reward, shared_gift, thirds, winter }
 import ./history { Event }
+import ./money { Percent }
 import ./names { Name }
-import ./packs { Purchase }
 import ./sharing { Partner, Recipients }
 
-fn report_of(purchase: Purchase, gift: Str, creator: Str) -> Text {
-  var viewer = Viewer.new()
-  viewer.buy(purchase)
-  terms = Terms { spending_order: :paid_first, app_percent: 50 }
-  text(viewer.send(Gift { name: gift, coins: 1, to: Recipients { creator } }, terms))
+fn last_receipt(events: [Event], app_percent: Percent = 50) -> Receipt {
+  history_of(copy events, app_percent).receipts().last() else panic("there's a gift")
 }
 
 test "a gift of free coins says that it has no cash value" {
-  expect report_of(Purchase { store: "Reward", bonus_coins: 5 }, "Rose", "Mia") == """
+  expect text(last_receipt([reward("", 5, store: "Reward"), gift("", "Mia", 1)])) == """
     Rose, 1 coin: no cash value, so Mia gets nothing
 
     Purchase   Kind   Coins  Cash   Tax  Store fee
@@ -29,7 +25,7 @@ test "a gift of free coins says that it has no cash value" {
 }
 
 test "large amounts have commas" {
-  report = report_of(Purchase { store: "Web", price: 2500, paid_coins: 1 }, "Lion", "Mia")
+  report = text(last_receipt([pack("", 2500, 1), gift("", "Mia", 1, name: "Lion")]))
   expect report.lines()[0] == "Lion, 1 coin: Mia gets 1,250.00 of the 2,500.00 paid (50.0%)"
 }
 
@@ -42,20 +38,13 @@ test "every amount has the fewest places that show all of them exactly" {
     (32, "0.015625 of the 0.031250"),
   )
 
-  report = report_of(Purchase { store: "Web", price: 1, paid_coins: coins }, "Rose", "Mia")
+  report = text(last_receipt([pack("", 1, coins), gift("", "Mia", 1)]))
   expect report.lines()[0] == "Rose, 1 coin: Mia gets {paid} paid (50.0%)"
 }
 
 test "draws that need more places than their totals set the places for the whole receipt" {
-  var viewer = Viewer.new()
-  for _ in 0..2 {
-    viewer.buy(Purchase { store: "Web", price: 0.02, paid_coins: 4 })
-  }
-
-  terms = Terms { spending_order: :paid_first, app_percent: 0 }
-  to = Recipients { creator: "Mia" }
-  _ = viewer.send(Gift { name: "Rose", coins: 3, to }, terms)
-  expect text(viewer.send(Gift { name: "Rose", coins: 2, to }, terms)) == """
+  events = [pack("", 0.02, 4), pack("", 0.02, 4), gift("", "Mia", 3), gift("", "Mia", 2)]
+  expect text(last_receipt(events, app_percent: 0)) == """
     Rose, 2 coins: Mia gets 0.010 of the 0.010 paid (100.0%)
 
     Purchase  Kind  Coins   Cash    Tax  Store fee
@@ -73,38 +62,34 @@ test "draws that need more places than their totals set the places for the whole
 
 test "a name can't add a line to a receipt" {
   forged = "x\nApp  0.00"
-  report = report_of(Purchase { store: forged, price: 1, paid_coins: 1 }, forged, forged)
-  expect report.lines().size == 10
-}
-
-fn ten_coins(gift: Str, creator: Str) -> Receipt {
-  var viewer = Viewer.new()
-  viewer.buy(Purchase { store: "Web", price: 1, paid_coins: 100 })
-  terms = Terms { spending_order: :paid_first, app_percent: 50 }
-  viewer.send(Gift { name: gift, coins: 10, to: Recipients { creator } }, terms)
+  receipt = last_receipt([pack("", 1, 1, store: forged), gift("", forged, 1, name: forged)])
+  expect text(receipt).lines().size == 10
 }
 
 test "a headline leaves out direction marks" {
   mark = each("\u{200f}", "\u{200e}", "\u{61c}")
-  receipt = each(ten_coins("Rose", "{mark}שרה"), ten_coins("{mark}Rose", "שרה"))
+  marked = each(gift("", "{mark}שרה", 10), gift("", "שרה", 10, name: "{mark}Rose"))
+  receipt = last_receipt([pack("", 1, 100), marked])
   expect text(receipt).lines()[0] == "Rose, 10 coins: שרה gets 0.05 of the 0.10 paid (50.0%)"
 }
 
 test "a line break or a direction override is replaced in the headline and the tables" {
-  lines = text(ten_coins("Rose", each("a\nb", "a\u{202e}b"))).lines()
+  creator = each("a\nb", "a\u{202e}b")
+  lines = text(last_receipt([pack("", 1, 100), gift("", creator, 10)])).lines()
   expect lines[0] == "Rose, 10 coins: a\u{fffd}b gets 0.05 of the 0.10 paid (50.0%)"
   expect lines[8] == "Creator: a\u{fffd}b  0.05"
 }
 
 // Expects a name to be shown in a headline, and measured for its row, as a table shows it.
 fn expect_shown_as_in_tables(name: Str) {
-  shown = format_rows([["<{name}>"]], []).trim_suffix("\n")
-  expect text(ten_coins("<{name}>", "<{name}>")).lines()[0]
-    == "{shown}, 10 coins: {shown} gets 0.05 of the 0.10 paid (50.0%)"
-  expect report_of(Purchase { store: "Reward", bonus_coins: 1 }, "Rose", "<{name}>").lines()[0]
-    == "Rose, 1 coin: no cash value, so {shown} gets nothing"
+  written = "<{name}>"
+  shown = format_rows([[written]], []).trim_suffix("\n")
+  paid = last_receipt([pack("", 1, 100), gift("", written, 10, name: written)])
+  free = last_receipt([reward("", 1), gift("", written, 1)])
+  expect text(paid).lines()[0] == "{shown}, 10 coins: {shown} gets 0.05 of the 0.10 paid (50.0%)"
+  expect text(free).lines()[0] == "Rose, 1 coin: no cash value, so {shown} gets nothing"
 
-  widest = "<{name}>" + "x".repeat(80 - unicode.display_width(shown))
+  widest = written + "x".repeat(80 - unicode.display_width(shown))
   expect is_narrow([widest]) and not is_narrow(["{widest}x"])
 }
 
@@ -112,7 +97,7 @@ test "any name is shown and measured as the tables show it" (letters: [Char; 6])
   expect_shown_as_in_tables(letters.map(letter => "{letter}").join(""))
 }
 
-test "so is each character that's invisible or unsafe to print" {
+test "each invisible or unsafe character is shown and measured as the tables show it" {
   for code in 0..=0xffff {
     letter = Char.of(u32(code)) else continue
     if letter.is_unsafe_to_print() or unicode.is_default_ignorable(letter) {
@@ -122,16 +107,14 @@ test "so is each character that's invisible or unsafe to print" {
 }
 
 test "each co-host has a line, in order, and no partner's name can add another" {
-  var viewer = Viewer.new()
-  viewer.buy(Purchase { store: "Web", price: 10, paid_coins: 1 })
   to = Recipients {
     creator: "Mia",
     agency: Partner { name: "a\nb", percent: 10 },
     cohosts: [Partner { name: "Leo", percent: 20 }, Partner { name: "c\nd", percent: 30 }],
   }
 
-  terms = Terms { spending_order: :paid_first, app_percent: 0 }
-  expect shares_table(viewer.send(Gift { name: "Rose", coins: 1, to }, terms), 2) == """
+  receipt = last_receipt([pack("", 10, 1), shared_gift("", to, 1)], app_percent: 0)
+  expect shares_table(receipt, 2) == """
     Tax            0.00
     Store fees     0.00
     App            0.00
@@ -152,16 +135,13 @@ test "the creator's percent is rounded to the nearest tenth" {
 
 test "one long name doesn't pad the other rows" {
   long = "x".repeat(200)
-  var viewer = Viewer.new()
-  viewer.buy(Purchase { store: long, price: 4, paid_coins: 1 })
-  viewer.buy(Purchase { store: "Web", price: 6, paid_coins: 1 })
   to = Recipients {
     creator: "Mia",
     cohosts: [Partner { name: long, percent: 20 }, Partner { name: "Leo", percent: 30 }],
   }
 
-  terms = Terms { spending_order: :paid_first, app_percent: 0 }
-  expect text(viewer.send(Gift { name: "Rose", coins: 2, to }, terms)) == """
+  events = [pack("", 4, 1, store: long), pack("", 6, 1), shared_gift("", to, 2)]
+  expect text(last_receipt(events, app_percent: 0)) == """
     Rose, 2 coins: Mia gets 5.00 of the 10.00 paid (50.0%)
 
     Purchase  Kind  Coins  Cash   Tax  Store fee
@@ -185,31 +165,27 @@ data AnyName { piece: Name, repeats: Repeats }
 fn AnyName.spelled(self) -> Name { @piece.repeat(min(@repeats, 200 / @piece.char_count())) }
 
 test "whatever the names, a receipt has every row, and grows no faster than they do" (
-  gift: AnyName,
+  gift_name: AnyName,
   creator: AnyName,
   agency: AnyName,
   stores: List<AnyName>,
   cohosts: List<AnyName>,
 ) {
-  var viewer = Viewer.new()
-  viewer.buy(Purchase { store: "Web", price: 1, paid_coins: 1 })
-  for store in stores {
-    viewer.buy(Purchase { store: store.spelled(), price: 1, paid_coins: 1 })
-  }
-
   to = Recipients {
     creator: creator.spelled(),
     agency: Partner { name: agency.spelled(), percent: 10 },
     cohosts: cohosts.map(cohost => Partner { name: cohost.spelled(), percent: 0.01 }),
   }
 
-  terms = Terms { spending_order: :paid_first, app_percent: 50 }
-  report = text(viewer.send(Gift { name: gift.spelled(), coins: stores.size + 1, to }, terms))
+  events = [pack("", 1, 1)]
+    + stores.map(store => pack("", 1, 1, store: store.spelled()))
+    + [shared_gift("", to, stores.size + 1, name: gift_name.spelled())]
+  report = text(last_receipt(events))
   lines = 11 + stores.size + cohosts.size
   expect report.lines().size == lines
 
   // The creator is named twice, and a control character is replaced by three bytes.
-  names = [gift, creator, creator, agency] + stores + cohosts
+  names = [gift_name, creator, creator, agency] + stores + cohosts
   expect report.size <= 3 * names.sum(name => name.spelled().size) + 150 * lines
 }
 
@@ -264,7 +240,7 @@ test "a statement with no gifts has no table of creators" {
 }
 
 test "a creator who was sent only free coins has no percent" {
-  history = history_of([reward("", 10), cases.gift("", "Mia", 4)])
+  history = history_of([reward("", 10), gift("", "Mia", 4)])
   expect statement_text(Statement.of(history)) == """
     Statement, start to end: creators get 0.00 of the 0.00 spent
 
@@ -289,8 +265,7 @@ test "a creator who was sent only free coins has no percent" {
 test "a statement's large numbers have commas" {
   to = Recipients { creator: "Mia", agency: Partner { name: "Starlight", percent: 20 } }
   history = history_of(
-    [cases.pack("", 20_000, 4000), reward("", 1000)]
-      + List.filled(1000, Event.gift(Gift { name: "Rose", coins: 3, to }))
+    [pack("", 20_000, 4000), reward("", 1000)] + List.filled(1000, shared_gift("", to, 3))
   )
 
   expect statement_text(Statement.of(history)) == """
@@ -317,7 +292,7 @@ test "a statement's large numbers have commas" {
 
 test "a name on a statement can't add a line, or widen the other rows" {
   long = "x".repeat(81)
-  history = history_of([reward("", 2), cases.gift("", "A\nB", 1), cases.gift("", long, 1)])
+  history = history_of([reward("", 2), gift("", "A\nB", 1), gift("", long, 1)])
   expect statement_text(Statement.of(history)).lines()[8..16] == [
     "Creator  Gifts  Coins  Cash value      Gets  Percent",
     "A\u{fffd}B          1      1    0.000000  0.000000        -",

@@ -1,5 +1,4 @@
-import ./cases { day, gift, history_of, pack, period, reward, thirds, winter }
-import ./gifts { Gift }
+import ./cases { day, gift, history_of, pack, period, reward, shared_gift, thirds, winter }
 import ./packs { Purchase }
 import ./sharing { Partner, Recipients }
 
@@ -174,7 +173,7 @@ fn pack_sent_with_cohost(date: Str, store: Str, cohost: Str) -> List<Event> {
       store_fee_percent: 30,
       date: day(date),
     }),
-    :gift(Gift { name: "Rose", coins: 100, to, date: day(date) }),
+    shared_gift(date, to, 100),
   ]
 }
 
@@ -211,7 +210,7 @@ test "one name has one line in each of its roles, across deals and packs" {
   history = history_of([
     :purchase(purchase),
     :purchase(Purchase { ..purchase, store_fee_percent: 4 }),
-    :gift(Gift { name: "Rose", coins: 1, to }),
+    shared_gift("", to, 1),
     gift("", "Mia", 1),
   ])
 
