@@ -1,19 +1,13 @@
 // Compares the library with a slow model, which keeps every coin by itself, with its own
 // millionths.
 import ./gifts { Gift, Receipt, Terms, Viewer }
-import ./money { Money, Percent, Price }
-import ./packs { Purchase }
+import ./model_packs { Pack, Rate, rounded }
+import ./money { Money, Percent }
 import ./report
 import ./sharing { Partner, Recipients }
 import ./wallet { NotEnoughCoins, SpendingOrder }
 
-type Few = Int where 0 <= it <= 12
 type SomeCoins = Int where 1 <= it <= 20
-type Cents = Int where 1 <= it <= 2000
-type Rate = Int where 0 <= it <= 100
-
-// `flat` places the flat fee between nothing and all that the price has left to cover it.
-data Pack { cents: Cents, paid: Few, bonus: Few, tax: Rate, fee: Rate, flat: Rate }
 
 // There are only a few deals, so that the same one comes up again.
 table Deal | creator: Str | app: Rate | agency: Rate | cohosts: [Int] {
@@ -30,34 +24,12 @@ type Step = buy(Pack) | send(coins: SomeCoins, order: SpendingOrder, deal: Deal)
 
 data Coin { purchase: Int, is_bonus: Bool, cash: Int = 0, tax: Int = 0, fee: Int = 0 }
 
-fn rounded(amount: Int, part: Int, out_of: Int) -> Int {
-  if part == 0 { return 0 }
-  amount * part / out_of + if amount * part % out_of * 2 >= out_of { 1 } else { 0 }
-}
-
-// The cents of tax and fee that a pack's percents come to.
-fn charged_by_percent(pack: Pack) -> (Int, Int) {
-  tax = rounded(pack.cents, pack.tax, 100 + pack.tax)
-  (tax, rounded(pack.cents - tax, pack.fee, 100))
-}
-
-fn flat_cents(pack: Pack) -> Int {
-  (tax, fee) = charged_by_percent(pack)
-  if pack.paid == 0 { 0 } else { (pack.cents - tax - fee) * pack.flat / 100 }
-}
-
-// The cents of tax and fee that were charged on a whole pack.
-fn charged(pack: Pack) -> (Int, Int) {
-  (tax, fee) = charged_by_percent(pack)
-  (tax, fee + flat_cents(pack))
-}
-
 // The cash, tax and fee of a pack's first coins, in millionths.
 fn value_of_first(pack: Pack, coins: Int) -> (Int, Int, Int) {
-  (pack_tax, pack_fee) = charged(pack)
-  cash = rounded(pack.cents * 10_000, coins, pack.paid)
-  tax = rounded(cash, pack_tax, pack.cents)
-  (cash, tax, rounded(cash - tax, pack_fee, pack.cents - pack_tax))
+  charges = pack.charges()
+  cash = rounded(charges.price * 10_000, coins, pack.paid)
+  tax = rounded(cash, charges.tax, charges.price)
+  (cash, tax, rounded(cash - tax, charges.fee(), charges.price - charges.tax))
 }
 
 fn coins_of(pack: Pack, purchase: Int) -> List<Coin> {
@@ -86,18 +58,6 @@ fn owed(proceeds: Int, deal: Deal) -> List<Int> {
   }
 
   shares + [proceeds - shares.sum()]
-}
-
-fn purchase_of(pack: Pack, number: Int) -> Purchase {
-  Purchase {
-    store: "Store {number}",
-    price: Price.units(if pack.paid == 0 { 0 } else { pack.cents }),
-    paid_coins: pack.paid,
-    bonus_coins: pack.bonus,
-    tax_percent: Percent(pack.tax),
-    store_fee_percent: Percent(pack.fee),
-    store_fee_flat: Price.units(flat_cents(pack)),
-  }
 }
 
 fn send(edit viewer: Viewer, coins: SomeCoins, order: SpendingOrder, deal: Deal) -> Receipt {
@@ -164,7 +124,7 @@ test "any history matches a model that follows each coin" (steps: List<Step>) {
     match step {
       :buy(pack) => {
         purchases += 1
-        viewer.buy(purchase_of(pack, purchases))
+        viewer.buy(pack.purchase("Store {purchases}"))
         held += coins_of(pack, purchases)
       }
       :send(coins, order, deal) if coins > held.size => {
@@ -209,15 +169,15 @@ test "in any history, each share is within a few millionths of its exact value" 
     match step {
       :buy(pack) => {
         packs.push(pack)
-        viewer.buy(purchase_of(pack, packs.size))
+        viewer.buy(pack.purchase("Store {packs.size}"))
       }
       :send(coins, _, _) if coins > viewer.wallet.coins => {}
       :send(coins, order, deal) => {
         receipt = send(edit viewer, coins, order, deal)
         proceeds = receipt.draws.filter(draw => draw.kind == :paid).sum(draw => {
           pack = packs[draw.purchase_number - 1]
-          (tax, fee) = charged(pack)
-          (pack.cents - tax - fee) * draw.coins * parts / pack.paid
+          charges = pack.charges()
+          (charges.price - charges.tax - charges.fee()) * draw.coins * parts / pack.paid
         })
 
         // A cent's `rate` in a million is `rate / 100` millionths.

@@ -7,16 +7,12 @@ import ./dates { Day, Period }
 import ./gifts { Gift, Receipt, Terms }
 import ./history { Event, History }
 import ./lines { Line, Role }
+import ./model_packs { Few, Pack, Rate }
 import ./money { Money, Percent, Price }
 import ./names { Name }
-import ./packs { Purchase }
 import ./sharing { Partner, Recipients }
 import ./statement { Statement }
 import ./wallet { SpendingOrder }
-
-type Few = Int where 0 <= it <= 12
-type Cents = Int where 1 <= it <= 200
-type Rate = Int where 0 <= it <= 100
 
 // Every role draws on the same few people, so that they meet. These are all different people.
 table Person | composed: Str | decomposed: Str {
@@ -51,41 +47,22 @@ fn person_named(name: Name?) -> Person? {
   if written.has('Z') { :zoe } else if written.has('z') { :small_zoe } else { :viet }
 }
 
-// `flat` places the flat fee between nothing and all that the price has left to cover it.
-data Pack { store: Spelling, cents: Cents, paid: Few, bonus: Few, tax: Rate, fee: Rate, flat: Rate }
 data Sending { coins: Few, creator: Spelling, agency: Spelling?, cohosts: (Spelling?, Spelling?) }
-type Step = buy(Pack) | send(Sending) | next_day
+type Step = buy(pack: Pack, store: Spelling) | send(Sending) | next_day
 
-fn day(number: Int) -> Day {
+fn nth_day(number: Int) -> Day {
   Day(time.Date.of(2026, 12, 28)?.plus_days(number) else panic("that's a date"))
 }
 
-// The cents of tax, percent fee and flat fee that were charged on a whole pack.
-fn charged(pack: Pack) -> (Int, Int, Int) {
-  if pack.paid == 0 { return (0, 0, 0) }
-  tax = (2 * pack.cents * pack.tax + 100 + pack.tax) / (2 * (100 + pack.tax))
-  fee = ((pack.cents - tax) * pack.fee + 50) / 100
-  (tax, fee, (pack.cents - tax - fee) * pack.flat / 100)
-}
-
 // A gift is cut down to the coins that are held, so that the history isn't refused.
-fn history_of(steps: [Step], spending_order: SpendingOrder, app: Rate) -> History {
+fn history_after(steps: [Step], spending_order: SpendingOrder, app: Rate) -> History {
   var events = List<Event>(), today = 1, held = 0
   for step in steps {
     match step {
       :next_day => today += 1
-      :buy(pack) => {
+      :buy(pack, store) => {
         held += pack.paid + pack.bonus
-        events.push(:purchase(Purchase {
-          store: pack.store.name(),
-          price: Price.units(if pack.paid == 0 { 0 } else { pack.cents }),
-          paid_coins: pack.paid,
-          bonus_coins: pack.bonus,
-          tax_percent: Percent(pack.tax),
-          store_fee_percent: Percent(pack.fee),
-          store_fee_flat: Price.units(charged(pack).2),
-          date: day(today),
-        }))
+        events.push(:purchase(pack.purchase(store.name(), nth_day(today))))
       }
       :send(sending) => {
         coins = min(sending.coins + 1, held)
@@ -99,7 +76,7 @@ fn history_of(steps: [Step], spending_order: SpendingOrder, app: Rate) -> Histor
           ),
         }
 
-        events.push(:gift(Gift { name: "Rose", coins, to, date: day(today) }))
+        events.push(:gift(Gift { name: "Rose", coins, to, date: nth_day(today) }))
       }
     }
   }
@@ -229,8 +206,8 @@ test "any period's statement matches the model" (
   start: Few,
   days: Few,
 ) {
-  history = history_of(steps, order, app)
-  (first, last) = (day(start / 2), day(start / 2 + days))
+  history = history_after(steps, order, app)
+  (first, last) = (nth_day(start / 2), nth_day(start / 2 + days))
   for from in [none, some(first)] {
     for to in [none, some(last)] { expect_model(history, Period { from, to }) }
   }
@@ -243,10 +220,10 @@ test "a statement for each day accounts for every cent that one for all of them 
   order: SpendingOrder,
   app: Rate,
 ) {
-  history = history_of(steps, order, app)
+  history = history_after(steps, order, app)
   var held = Balance { paid_coins: 0, bonus_coins: 0, cash: 0 }, paid_out = 0
   for number in 0..=steps.count(step => step is :next_day) + 1 {
-    statement = Statement.of(history, Period { from: day(number), to: day(number) })
+    statement = Statement.of(history, Period { from: nth_day(number), to: nth_day(number) })
     expect statement.opening == held
     expect statement.lines.all(line => lost_by(line).abs() < 10_000)
     held = statement.closing
@@ -265,17 +242,16 @@ test "however many gifts and days its coins are spread over, a pack's fee is cha
   // Enough gifts are added to spend every coin, each on a day of its own.
   var all_steps = copy steps, fees = 0
   for step in steps {
-    :buy(pack) = step else continue
-    (_, percent_fee, flat_fee) = charged(pack)
-    fees += (percent_fee + flat_fee) * 10_000
-    sending = Sending { coins: 12, creator: pack.store, agency: none, cohosts: (none, none) }
+    :buy(pack, store) = step else continue
+    fees += pack.charges().fee() * 10_000
+    sending = Sending { coins: 12, creator: store, agency: none, cohosts: (none, none) }
     all_steps.extend([:next_day, :send(sending), :next_day, :send(sending)])
   }
 
-  history = history_of(all_steps, order, 50)
+  history = history_after(all_steps, order, 50)
   var to_stores = 0
   for number in 1..=all_steps.count(step => step is :next_day) + 1 {
-    lines = Statement.of(history, Period { from: day(number), to: day(number) }).lines
+    lines = Statement.of(history, Period { from: nth_day(number), to: nth_day(number) }).lines
     to_stores += lines.filter(line => line.role == :store).sum(line => line.exact.units)
     expect to_stores <= fees
   }
