@@ -33,6 +33,23 @@ test "a statement whose table of creators was edited is refused" {
   expect json.decode<Statement>(saved) fails json.Error { .. }
 }
 
+test "reading back checks neither the order of the creators nor their gifts" {
+  history = history_of([pack("", 1, 100), gift("", "Mia", 60), gift("", "Leo", 40)])
+  mia = `{"name":"Mia","gifts":1,"coins":60,"cash_value":0.600000,"gets":0.300000}`
+  leo = `{"name":"Leo","gifts":1,"coins":40,"cash_value":0.400000,"gets":0.200000}`
+  swapped = leo.replace(`"gifts":1`, `"gifts":5`) + ",{mia}"
+  saved = json.encode(Statement.of(history)).replace("{mia},{leo}", swapped)
+  expect report.statement_text(json.decode_strict<Statement>(saved)).lines()[8..15] == [
+    "Creator  Gifts  Coins  Cash value      Gets  Percent",
+    "Leo          5     40    0.400000  0.200000    50.0%",
+    "Mia          1     60    0.600000  0.300000    50.0%",
+    "",
+    "Paid to       Amount     Exact",
+    "Creator: Mia    0.30  0.300000",
+    "Creator: Leo    0.20  0.200000",
+  ]
+}
+
 test "a statement reads back whatever its names, and with the most that can be counted" (
   creators: List<Name>,
 ) {

@@ -1,6 +1,8 @@
 import ./cases { day, gift, history_of, pack, period, reward, shared_gift, thirds, winter }
+import ./gifts { Terms }
 import ./packs { Purchase }
 import ./sharing { Partner, Recipients }
+import ./wallet { SpendingOrder }
 
 const galaxy: Str = embed "examples/galaxy.json"
 const most = Int.max_value()
@@ -186,6 +188,34 @@ test "stores and co-hosts match too, and are spelled as they first are in the pe
   expect Statement.of(history).amounts() == "Mia 0.56, Leo 0.14, app 0.70, Web 0.60, tax 0.00"
   expect Statement.of(history, period("2026-12-02", "")).amounts()
     == "Mia 0.28, Leo  0.07, app 0.35,  Web 0.30, tax 0.00"
+}
+
+test "a store is spelled as on the coins that were spent first" {
+  (spending_order, amounts): (SpendingOrder, Str) = each(
+    (:bonus_first, "Mia 0.04, app 0.03, Web  0.03, tax 0.00"),
+    (:paid_first, "Mia 0.07, app 0.07, Web 0.06, tax 0.00"),
+  )
+
+  events = [
+    :purchase(Purchase { store: "Web", price: 1, paid_coins: 100, store_fee_percent: 30 }),
+    reward("", 10, store: "Web "),
+    gift("", "Mia", 20),
+  ]
+
+  history = History { terms: Terms { spending_order, app_percent: 50 }, events }
+  expect Statement.of(history).amounts() == amounts
+}
+
+test "an agency has one line across its spellings and percents" {
+  first = Recipients { creator: "Mia", agency: Partner { name: "Star", percent: 20 } }
+  second = Recipients { creator: "Mia", agency: Partner { name: "Star ", percent: 10 } }
+  statement = Statement.of(history_of([
+    pack("", 1, 100),
+    shared_gift("", first, 50),
+    shared_gift("", second, 50),
+  ]))
+  expect statement.amounts() == "Mia 0.43, Star 0.07, app 0.50, Web 0.00, tax 0.00"
+  expect statement.lines.map(line => line.exact) == [0.425, 0.075, 0.5, 0, 0]
 }
 
 test "names that are all spaces and marks match each other" {

@@ -1,6 +1,6 @@
 // How the command reads the dates of a history's events.
 import server/scenarios { CommandResult, run_command }
-import ./inputs { galaxy, gift_json, history_json, purchase_json }
+import ./inputs { galaxy, gift_json, history_json, plain_pack, purchase_json }
 import ./main { expect_refused, with_tool }
 
 test "dates change no receipt" with scenarios {
@@ -41,4 +41,10 @@ test "an event with a bad date is refused" with scenarios {
   options = each("", "--statement")
   events = [purchase_json(`"bonus_coins": 1`, date: bad.first), gift_json(1, date: bad.second)]
   with_tool(() => expect_refused(events, `"events[1]` + bad.message, options))
+}
+
+test "if both a gift's date and its coins are at fault, the reason is its date" with scenarios {
+  events = [purchase_json(plain_pack, date: "2026-12-02"), gift_json(101, date: "2026-12-01")]
+  message = `"events[1]": its date, 2026-12-01, is earlier than the one before it, 2026-12-02`
+  with_tool(() => expect_refused(events, message))
 }

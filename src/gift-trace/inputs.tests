@@ -4,8 +4,11 @@
 pub const galaxy: Str = embed "../../examples/galaxy.json"
 pub const winter: Str = embed "../../examples/winter.json"
 
-pub fn history_json(events: [Text], order: Str = "paid_first") -> Text {
-  terms = `{"spending_order": "` + order + `", "app_percent": 50}`
+// The fields of a purchase of 100 coins for 1.00.
+pub const plain_pack = `"price": 1, "paid_coins": 100`
+
+pub fn history_json(events: [Text], order: Str = "paid_first", app_percent: Str = "50") -> Text {
+  terms = `{"spending_order": "` + order + `", "app_percent": ` + app_percent + "}"
   `{"terms": ` + terms + `, "events": [` + events.join(", ") + "]}"
 }
 

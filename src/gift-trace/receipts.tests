@@ -2,7 +2,7 @@
 import gifts { Receipt }
 import json
 import server/scenarios { CommandResult, run_command }
-import ./inputs { galaxy, gift_json, history_json, purchase_json }
+import ./inputs { galaxy, gift_json, history_json, plain_pack, purchase_json }
 import ./main { with_tool }
 
 test "a receipt shows the coins that were spent, and who gets the money" with scenarios {
@@ -94,6 +94,40 @@ test "if tax takes the whole price, there's no fee" with scenarios {
     """
   with_tool(() => {
     expect run_command("", input: input) == CommandResult { stdout: expected }
+  })
+}
+
+test "numbers can be written as strings, and an agency of null is left out" with scenarios {
+  pack = purchase_json(`"price": "1.00", "paid_coins": 100, "store_fee_percent": "12.5"`)
+  input = history_json([pack, gift_json(100, partners: `"agency": null`)], app_percent: `"40"`)
+  expected = """
+    Rose, 100 coins: Mia gets 0.522 of the 1.000 paid (52.2%)
+
+    Purchase  Kind  Coins   Cash    Tax  Store fee
+    #1 Web    paid    100  1.000  0.000      0.130
+
+    Tax           0.000
+    Store fees    0.130
+    App           0.348
+    Creator: Mia  0.522
+    Cash value    1.000
+
+    """
+  with_tool(() => {
+    expect run_command("", input: input) == CommandResult { stdout: expected }
+  })
+}
+
+test "a coin can be worth less than a millionth, and later coins make that up" with scenarios {
+  pack = purchase_json(`"price": 0.01, "paid_coins": 30000`)
+  input = history_json([pack, gift_json(1), gift_json(1), gift_json(29_998)])
+  with_tool(() => {
+    expect run_command("", input: input).stdout.lines().filter(line => line.starts_with("Rose"))
+      == [
+        "Rose, 1 coin: no cash value, so Mia gets nothing",
+        "Rose, 1 coin: Mia gets 0.000000 of the 0.000001 paid (0.0%)",
+        "Rose, 29,998 coins: Mia gets 0.005000 of the 0.009999 paid (50.0%)",
+      ]
   })
 }
 

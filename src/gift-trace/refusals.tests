@@ -1,7 +1,18 @@
 // The histories that the command refuses, and what it says about each.
 import server/scenarios { CommandResult, run_command }
-import ./inputs { galaxy, gift_json, history_json, purchase_json }
+import ./inputs { galaxy, gift_json, history_json, plain_pack, purchase_json }
 import ./main { expect_refused, with_tool }
+
+test "input that's empty, or isn't in UTF-8, is refused" with scenarios {
+  history = history_json([purchase_json(plain_pack), gift_json(1, creator: "Zo\u{e9}")])
+  latin_1 = history.char_list().map(letter => u8(Int(letter)))
+  with_tool(() => {
+    expect run_command("", input: "")
+      == CommandResult { exit_code: 1, stderr: "gift-trace: must be JSON, but is empty\n" }
+    expect run_command("", input: latin_1)
+      == CommandResult { exit_code: 1, stderr: "gift-trace: must be JSON in UTF-8\n" }
+  })
+}
 
 table BadPurchase | fields: Str                       | message: Str {
   part_cent       | `"price": 0.999, "paid_coins": 1` | `.price": must have at most 2 digits after the point`
@@ -39,6 +50,12 @@ test "a gift that makes no sense is refused" with scenarios {
       `"events[0].to.cohosts": the co-hosts' percents add up to more than 100`,
     )
   })
+}
+
+test "a percent with five decimal places is refused" with scenarios {
+  gift = gift_json(1, partners: `"agency": {"name": "Star", "percent": 12.34567}`)
+  message = `"events[1].to.agency.percent": must have at most 4 digits after the point`
+  with_tool(() => expect_refused([purchase_json(plain_pack), gift], message))
 }
 
 test "a gift can't spend coins that are bought after it" with scenarios {
@@ -97,7 +114,7 @@ test "a store's name can have 200 letters of two bytes each, but not 201" with s
 }
 
 test "a name that's cut inside an emoji is refused, and the message says where" with scenarios {
-  pack = purchase_json(`"price": 1, "paid_coins": 100`)
+  pack = purchase_json(plain_pack)
   (cut, whole) = (gift_json(1, creator: `Mia \ud83c`), gift_json(1, creator: `Mia \ud83c\udf39`))
   with_tool(() => {
     expect_refused([pack, cut], `"events[1].to.creator": has half of a surrogate pair`)

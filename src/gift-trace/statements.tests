@@ -1,7 +1,7 @@
 // The statements that the command prints, and those that it refuses.
 import json
 import server/scenarios { CommandResult, run_command }
-import ./inputs { galaxy, gift_json, history_json, purchase_json, winter }
+import ./inputs { galaxy, gift_json, history_json, plain_pack, purchase_json, winter }
 import ./main { expect_refused, with_tool }
 
 test "a statement is printed instead of the receipts" with scenarios {
@@ -33,6 +33,27 @@ test "a statement is printed instead of the receipts" with scenarios {
     as_json = json.parse(run_command("--statement --json galaxy.json").stdout)
     expect as_json.at("lines").items().map(line => line.at("role").text()).join(" ")
       == "creator cohost agency app store store tax"
+  })
+}
+
+test "co-hosts are in the gift's order on a receipt, and largest first on a statement"
+    with scenarios {
+  cohosts = `"cohosts": [{"name": "Ana", "percent": 40}, {"name": "Leo", "percent": 60}]`
+  input = history_json([purchase_json(plain_pack), gift_json(100, partners: cohosts)])
+  with_tool(() => {
+    expect run_command("", input: input).stdout.contains("Co-host: Ana  0.20\nCo-host: Leo  0.30\n")
+    expect run_command("--statement", input: input).stdout.lines()[8..] == [
+      "Creator  Gifts  Coins  Cash value      Gets  Percent",
+      "Mia          1    100    1.000000  0.000000     0.0%",
+      "",
+      "Paid to       Amount     Exact",
+      "Creator: Mia    0.00  0.000000",
+      "Co-host: Leo    0.30  0.300000",
+      "Co-host: Ana    0.20  0.200000",
+      "App             0.50  0.500000",
+      "Store: Web      0.00  0.000000",
+      "Tax             0.00  0.000000",
+    ]
   })
 }
 
