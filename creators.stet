@@ -2,11 +2,11 @@
 pub module
 
 import ./gifts { Receipt, cash_value_of }
-import ./ledger { only_if }
 import ./lines { Line, are_lines_for, first_spelling }
 import ./money { Money }
 import ./names { Keys, Name, key_of }
 import ./packs { Coins }
+import ./sums { only_if }
 
 pub data CreatorTotal {
   name: Name,  // As it's first spelled on the receipts.

@@ -1,9 +1,9 @@
 // The running total of each deal, which keeps rounding from eating a share of many small gifts.
 pub module
 
-import ./ledger { only_if }
 import ./money { Money, Percent, Span }
 import ./sharing { Party, Recipients, Shares, owed }
+import ./sums { only_if }
 
 // Gifts with the same Deal are shared in the same way, so they're rounded as one running total.
 data Deal { app_percent: Percent, to: Recipients }

@@ -4,6 +4,7 @@ pub module
 
 import ./money { millionths_per_cent }
 import ./packs { CoinKind, Draw, Purchase }
+import ./sums { only_if }
 
 pub type Ledger {
   bought: ProofOnly<List<Purchase>> = proof_only([]),
@@ -41,10 +42,6 @@ pub fn Ledger.add_draw(edit self, draw: Draw) {
   claim @drawn == old @drawn + [draw] and @bought == old @bought
 
   @drawn = proof_only(@drawn + [draw])
-}
-
-pub spec fn only_if(counts: Bool, amount: Int) -> Int {
-  if counts { amount } else { 0 }
 }
 
 // The first purchase has the number 1.

@@ -1,9 +1,10 @@
 // The coins that a viewer holds, and which of them are spent next.
 pub module
 
-import ./ledger { Ledger, cash_drawn, cash_in, coins_bought, coins_drawn, coins_unspent, only_if }
+import ./ledger { Ledger, cash_drawn, cash_in, coins_bought, coins_drawn, coins_unspent }
 import ./money { Price, millionths_per_cent, most_paid }
 import ./packs { CoinKind, Coins, Draw, Lot, Purchase }
+import ./sums { only_if }
 
 // Whichever is chosen, coins of the same kind are spent in the order that they were bought.
 pub type SpendingOrder =
