@@ -1,12 +1,13 @@
 // What each creator on a statement was sent, and what they got of it.
 pub module
 
-import ./gifts { Receipt, cash_value_of }
+import ./gifts { Receipt }
 import ./lines { Line, are_lines_for, first_spelling }
 import ./money { Money }
 import ./names { Keys, Name, key_of }
 import ./packs { Coins }
 import ./sums { only_if }
+import ./totals { cash_value_of }
 
 pub data CreatorTotal {
   name: Name,  // As it's first spelled on the receipts.

@@ -39,11 +39,6 @@ pub type Receipt {
 
 pub Receipt is Json
 
-// In millionths.
-pub spec fn cash_value_of(receipts: [Receipt]) -> Int {
-  receipts.sum(receipt => receipt.cash_value.units)
-}
-
 // Whether rounding has left every amount within a few millionths of its exact value, as measured
 // from the price, tax and fee of the packs themselves.
 pub spec fn Receipt.is_nearly_exact(self, gift: Gift, terms: Terms, purchases: [Purchase]) -> Bool {

@@ -6,10 +6,9 @@ part proofs/history
 import json { Json }
 import ./dates { Day, are_in_order }
 import ./deals { Settlement, pay_as_one_gift }
-import ./gifts { Gift, Receipt, Terms, Viewer, cash_value_of }
-import ./ledger { are_traced, cash_in, coins_in, no_more_is_drawn_than_bought, stays_traced }
-import ./money { millionths_per_cent, most_paid }
-import ./packs { CoinKind, Draw, Purchase }
+import ./gifts { Gift, Receipt, Terms, Viewer }
+import ./money { most_paid }
+import ./packs { Draw, Purchase }
 
 pub type Event = purchase(Purchase) | gift(Gift)
 pub data History { terms: Terms, events: List<Event> }  // The oldest event is first.
@@ -31,15 +30,17 @@ Refused is Shown {
   fn text(self) -> Text { "\"events[{@event_index}]\": {@reason}" }
 }
 
-spec fn purchases_in(events: [Event]) -> [Purchase] {
+internal spec fn purchases_in(events: [Event]) -> [Purchase] {
   events.flat_map(event => if event is :purchase(purchase) { [purchase] } else { [] })
 }
 
-spec fn gifts_in(events: [Event]) -> [Gift] {
+internal spec fn gifts_in(events: [Event]) -> [Gift] {
   events.flat_map(event => if event is :gift(gift) { [gift] } else { [] })
 }
 
-spec fn draws_in(receipts: [Receipt]) -> [Draw] { receipts.flat_map(receipt => receipt.draws) }
+internal spec fn draws_in(receipts: [Receipt]) -> [Draw] {
+  receipts.flat_map(receipt => receipt.draws)
+}
 
 spec fn settlements_of(receipts: [Receipt], gifts: [Gift], terms: Terms) -> [Settlement] {
   receipt = receipts.last() else return []
@@ -49,7 +50,7 @@ spec fn settlements_of(receipts: [Receipt], gifts: [Gift], terms: Terms) -> [Set
 }
 
 // Whether each gift has its receipt, in order, and there are no others.
-spec fn are_receipts_for(receipts: [Receipt], events: [Event], terms: Terms) -> Bool {
+internal spec fn are_receipts_for(receipts: [Receipt], events: [Event], terms: Terms) -> Bool {
   last = events.last() else return receipts.is_empty()
   before = events[..events.size - 1]
   :gift(gift) = last else return are_receipts_for(receipts, before, terms)
@@ -82,32 +83,6 @@ spec fn can_follow(event: Event, before: [Event]) -> Bool {
 
 pub spec fn can_happen(events: [Event]) -> Bool {
   every at, event in events { can_follow(event, events[..at]) }
-}
-
-// What some events bought and their receipts spent. The cash is in cents and in millionths.
-pub spec fn coins_bought_in(events: [Event], kind: CoinKind) -> Int {
-  events.sum(event => if event is :purchase(purchase) { purchase.coins_of(kind) } else { 0 })
-}
-
-pub spec fn cents_paid_in(events: [Event]) -> Int {
-  events.sum(event => if event is :purchase(purchase) { purchase.price.units } else { 0 })
-}
-
-pub spec fn coins_spent_on(receipts: [Receipt], kind: CoinKind) -> Int {
-  receipts.sum(receipt => coins_in(receipt.draws, kind))
-}
-
-pub spec fn gift_count(events: [Event]) -> Int { events.count(event => event is :gift(_)) }
-
-// Whether no more was spent than bought, and what's left can be counted.
-pub spec fn is_in_credit(events: [Event], receipts: [Receipt]) -> Bool {
-  paid = coins_bought_in(events, :paid) - coins_spent_on(receipts, :paid)
-  bonus = coins_bought_in(events, :bonus) - coins_spent_on(receipts, :bonus)
-  paid >= 0
-    and bonus >= 0
-    and paid + bonus <= Int.max_value()
-    and cents_paid_in(events) <= most_paid.units
-    and cash_value_of(receipts) <= cents_paid_in(events) * millionths_per_cent
 }
 
 // Returns a receipt for each gift. An event that can't have happened fails the whole history,

@@ -44,8 +44,8 @@ pub fn Ledger.add_draw(edit self, draw: Draw) {
   @drawn = proof_only(@drawn + [draw])
 }
 
-// The first purchase has the number 1.
-pub spec fn coins_bought(purchases: [Purchase], number: Int, kind: CoinKind) -> Int {
+// The coins of one kind that came with one purchase. The first purchase has the number 1.
+pub spec fn coins_in_purchase(purchases: [Purchase], number: Int, kind: CoinKind) -> Int {
   if 1 <= number <= purchases.size { purchases[number - 1].coins_of(kind) } else { 0 }
 }
 
@@ -192,7 +192,7 @@ proof fn draws_are_within_purchases(draws: [Draw], purchases: [Purchase]) {
 
   claim every draw in draws { 1 <= draw.purchase_number <= purchases.size }
   claim every number: Int, kind: CoinKind {
-    coins_drawn(draws, number, kind) <= coins_bought(purchases, number, kind)
+    coins_drawn(draws, number, kind) <= coins_in_purchase(purchases, number, kind)
   }
 
   if not draws.is_empty() {

@@ -2,11 +2,12 @@
 pub module
 
 import ./cents { is_within_a_cent, round_to_total }
-import ./gifts { Receipt, cash_value_of }
+import ./gifts { Receipt }
 import ./money { Money, Price }
 import ./names { Keys, Name, key_of }
 import ./sharing { Payout }
 import ./sums { only_if }
+import ./totals { cash_value_of }
 
 // The lines are in this order.
 pub type Role = creator | cohost | agency | app | store | tax

@@ -5,21 +5,22 @@ part proofs/statement
 
 import json { Json }
 import time
-import ./balance { Balance, bought_in, held_after, spent_on }
+import ./balance { Balance, bought_balance, held_balance, spent_balance }
 import ./cents { is_within_a_cent }
 import ./creators {
   CreatorTotal, are_creators_on, coins_sent_to, creators_on, creators_pair_up, find_mismatch,
 }
 import ./dates { Day, Period, are_in_order }
-import ./gifts { Receipt, cash_value_of }
-import ./history {
-  Event, History, Refused, can_happen, cents_paid_in, coins_bought_in, coins_spent_on,
-  dates_are_in_order, gift_count, start_is_in_credit,
-}
+import ./gifts { Receipt }
+import ./history { Event, History, Refused, can_happen, dates_are_in_order }
 import ./lines { Line, are_lines_for, lines_for }
 import ./money { Price, millionths_per_cent }
 import ./names { Keys }
 import ./packs { CoinKind }
+import ./totals {
+  cash_value_of, coins_bought_in, coins_spent_on, event_totals_split, gifts_sent_in,
+  receipt_totals_split, start_is_in_credit,
+}
 
 pub type Statement {
   pub readonly from: Day?,
@@ -81,7 +82,7 @@ spec fn are_split_at(events: [Event], start: Int, end: Int, period: Period) -> B
 // Whether this is the right statement for a period, given all of a history's events and receipts.
 pub spec fn Statement.is_for(self, period: Period, events: [Event], receipts: [Receipt]) -> Bool {
   (start, end) = bounds_of(period, events)
-  (earlier, through) = (gift_count(events[..start]), gift_count(events[..end]))
+  (earlier, through) = (gifts_sent_in(events[..start]), gifts_sent_in(events[..end]))
   are_split_at(events, start, end, period)
     and earlier <= through <= receipts.size
     and (@from, @to) == (period.from, period.to)
@@ -101,7 +102,7 @@ spec fn lacks_dates(period: Period, events: [Event]) -> Bool {
 // 2^63 - 1.
 spec fn has_too_many_coins(period: Period, events: [Event], receipts: [Receipt]) -> Bool {
   (start, end) = bounds_of(period, events)
-  (earlier, through) = (gift_count(events[..start]), gift_count(events[..end]))
+  (earlier, through) = (gifts_sent_in(events[..start]), gifts_sent_in(events[..end]))
   if not (start <= end and earlier <= through <= receipts.size) { return false }
   within = receipts[earlier..through]
   (any kind: CoinKind {
@@ -141,10 +142,10 @@ pub fn Statement.of(history: History, period: Period = Period {}) -> Statement
   proof receipt_totals_split(receipts, first_receipt, end_receipt)
 
   within = receipts[first_receipt..end_receipt]
-  opening = held_after(events[..start], receipts[..first_receipt])
-  closing = held_after(events[..end], receipts[..end_receipt])
-  bought = bought_in(events[start..end]) else fail NoStatement.count_too_large
-  spent = spent_on(within, opening.cash + bought.cash - closing.cash)
+  opening = held_balance(events[..start], receipts[..first_receipt])
+  closing = held_balance(events[..end], receipts[..end_receipt])
+  bought = bought_balance(events[start..end]) else fail NoStatement.count_too_large
+  spent = spent_balance(within, opening.cash + bought.cash - closing.cash)
     else fail NoStatement.count_too_large
   var keys = Keys.new()
   creators = creators_on(within, edit keys) else fail NoStatement.count_too_large
@@ -160,7 +161,11 @@ pub fn Statement.creators_get(self) -> Price {
   Price.units(@lines.sum(line => if line.role == :creator { line.amount.units } else { 0 }))
 }
 
-fn count_gifts(events: [Event]) -> Int { events.count(event => event is :gift(_)) }
+fn count_gifts(events: [Event]) -> Int {
+  claim result == gifts_sent_in(events)
+
+  events.count(event => event is :gift(_))
+}
 
 // However a history is divided, no cent is lost between one statement and the next.
 pub proof fn closing_is_next_opening(history: History, period: Period, next: Period) {

@@ -1,7 +1,7 @@
 // The coins that a viewer holds, and which of them are spent next.
 pub module
 
-import ./ledger { Ledger, cash_drawn, cash_in, coins_bought, coins_drawn, coins_unspent }
+import ./ledger { Ledger, cash_drawn, cash_in, coins_drawn, coins_in_purchase, coins_unspent }
 import ./money { Price, millionths_per_cent, most_paid }
 import ./packs { CoinKind, Coins, Draw, Lot, Purchase }
 import ./sums { only_if }
@@ -51,7 +51,7 @@ pub type Wallet {
   // Every coin that was bought is either still here, or was spent once.
   claim every number: Int, kind: CoinKind {
     coins_left(@lots(), number, kind) + coins_drawn(@ledger.draws(), number, kind)
-      == coins_bought(@ledger.purchases(), number, kind)
+      == coins_in_purchase(@ledger.purchases(), number, kind)
   }
 
 // This lets other packages compare a Wallet, and so a Viewer.
@@ -105,7 +105,7 @@ pub spec fn is_ahead_of_unspent(
   order: SpendingOrder,
 ) -> Bool {
   every number: Int, kind: CoinKind {
-    if coins_drawn(spent, number, kind) < coins_bought(purchases, number, kind) {
+    if coins_drawn(spent, number, kind) < coins_in_purchase(purchases, number, kind) {
       is_in_turn(draw, number, kind, order)
     }
   }
