@@ -2,7 +2,9 @@
 pub module
 
 import ./gifts { Receipt }
-import ./lines { Line, are_lines_for, first_spelling }
+import ./lines {
+  Line, are_lines_for, creator_is_paid_once_per_receipt, first_spelling, payments_in,
+}
 import ./money { Money }
 import ./names { Keys, Name, key_of }
 import ./packs { Coins }
@@ -42,7 +44,7 @@ pub spec fn are_creators_on(totals: [CreatorTotal], receipts: [Receipt]) -> Bool
   (every total in totals {
     total.is_for(key_of(total.name), receipts)
       and total.gifts > 0
-      and total.name == first_spelling(receipts, :creator, key_of(total.name))
+      and total.name == first_spelling(payments_in(receipts), :creator, key_of(total.name))
   })
     and (every j in 0..totals.size {
       every i in 0..j { key_of(totals[i].name) != key_of(totals[j].name) }
@@ -65,7 +67,7 @@ internal fn creators_on(receipts: [Receipt], edit keys: Keys) -> List<CreatorTot
     }
 
     invariant every key: Text {
-      by_key.get(key)?.name == first_spelling(receipts[..at], :creator, key)
+      by_key.get(key)?.name == first_spelling(payments_in(receipts[..at]), :creator, key)
     }
 
     creator = receipt.shares.creator
@@ -172,10 +174,17 @@ pub proof fn creators_pair_up(totals: [CreatorTotal], lines: [Line], receipts: [
   unfold pair_up(totals, lines)
   prove every total in totals {
     lines.any(line => line.role == :creator and key_of(line.name) == key_of(total.name))
+  } by {
+    creator_is_paid_once_per_receipt(receipts, key_of(total.name))
   }
 
-  prove every total in totals { lines.any(line => is_line_of(line, total)) }
+  prove every total in totals { lines.any(line => is_line_of(line, total)) } by {
+    creator_is_paid_once_per_receipt(receipts, key_of(total.name))
+  }
+
   prove every line in lines {
     line.role != :creator or totals.any(total => key_of(line.name) == key_of(total.name))
+  } by {
+    creator_is_paid_once_per_receipt(receipts, key_of(line.name))
   }
 }

@@ -1,6 +1,8 @@
 // The lines of a statement, which say where the money went.
 pub module
 
+part proofs/lines
+
 import ./cents { is_within_a_cent, round_to_total }
 import ./gifts { Receipt }
 import ./money { Money, Price }
@@ -19,65 +21,55 @@ pub data Line {
   exact: Money,  // The line's total on the receipts.
 }
 
-// Each of these has one line.
-data Payee { role: Role, key: Text? = none }
-data Total { name: Name? = none, exact: Money = 0 }
+// One amount on a receipt, and whom it's paid to.
+pub spec data Payment { role: Role, name: Name?, amount: Money }
 
-// The millionths that a receipt pays in this role to the names that have this key.
-spec fn paid_on(receipt: Receipt, role: Role, key: Text?) -> Int {
+spec fn payments_on(receipt: Receipt) -> [Payment] {
   shares = receipt.shares
-  match role {
-    :creator => only_if(key == key_of(shares.creator.name), shares.creator.amount.units)
-    :cohost =>
-      shares.cohosts.sum(cohost => only_if(key == key_of(cohost.name), cohost.amount.units))
-    :agency => only_if(key == key_of(shares.agency?.name), shares.agency_millionths())
-    :app => only_if(key is none, shares.app.units)
-    :store => receipt.draws.sum(draw => only_if(key == key_of(draw.store), draw.store_fee.units))
-    :tax => only_if(key is none, receipt.tax.units)
-  }
+  agency = if shares.agency is some(paid) { [paid] } else { [] }
+  [Payment { role: :creator, name: shares.creator.name, amount: shares.creator.amount }]
+    + payments_as(:cohost, shares.cohosts)
+    + payments_as(:agency, agency)
+    + [Payment { role: :app, name: none, amount: shares.app }]
+    + receipt.draws.map(draw => Payment { role: :store, name: draw.store, amount: draw.store_fee })
+    + [Payment { role: :tax, name: none, amount: receipt.tax }]
 }
 
-// The first name in this role on a receipt that has this key.
-spec fn spelling_on(receipt: Receipt, role: Role, key: Text?) -> Name? {
-  shares = receipt.shares
-  match role {
-    :creator => if key == key_of(shares.creator.name) { shares.creator.name } else { none }
-    :cohost => shares.cohosts.first_where(cohost => key == key_of(cohost.name))?.name
-    :agency => if key == key_of(shares.agency?.name) { shares.agency?.name } else { none }
-    :store => receipt.draws.first_where(draw => key == key_of(draw.store))?.store
-    :app | :tax => none
-  }
+spec fn payments_as(role: Role, payouts: [Payout]) -> [Payment] {
+  payouts.map(payout => Payment { role, name: payout.name, amount: payout.amount })
 }
 
-pub spec fn first_spelling(receipts: [Receipt], role: Role, key: Text?) -> Name? {
-  claim if needs_line(receipts, role, key) { key_of(result) == key } else { result is none }
-
-  last = receipts.last() else return none
-  first_spelling(receipts[..receipts.size - 1], role, key) else spelling_on(last, role, key)
+pub spec fn payments_in(receipts: [Receipt]) -> [Payment] {
+  receipts.flat_map(receipt => payments_on(receipt))
 }
 
-spec fn is_named_on(receipt: Receipt, role: Role, key: Text?) -> Bool {
-  shares = receipt.shares
-  match role {
-    :creator => key == key_of(shares.creator.name)
-    :cohost => shares.cohosts.any(cohost => key == key_of(cohost.name))
-    :agency => key is not none and key == key_of(shares.agency?.name)
-    :store => receipt.draws.any(draw => key == key_of(draw.store))
-    :app | :tax => key is none
-  }
+// Whether this is paid in that role, to one of the names that have that key.
+spec fn Payment.is_to(self, role: Role, key: Text?) -> Bool {
+  @role == role and key_of(@name) == key
 }
 
-spec fn needs_line(receipts: [Receipt], role: Role, key: Text?) -> Bool {
-  (role is :app | :tax and key is none) or receipts.any(receipt => is_named_on(receipt, role, key))
+spec fn paid_to(payments: [Payment], role: Role, key: Text?) -> Int {
+  payments.sum(payment => only_if(payment.is_to(role, key), payment.amount.units))
+}
+
+pub spec fn first_spelling(payments: [Payment], role: Role, key: Text?) -> Name? {
+  claim if needs_line(payments, role, key) { key_of(result) == key } else { result is none }
+
+  payments.first_where(payment => payment.is_to(role, key))?.name
+}
+
+spec fn needs_line(payments: [Payment], role: Role, key: Text?) -> Bool {
+  (role is :app | :tax and key is none) or payments.any(payment => payment.is_to(role, key))
 }
 
 // Whether the app, tax and everyone on the receipts have one line each, with their first spelling
 // and all that the receipts pay them under any, and nobody else has one.
 pub spec fn are_lines_for(lines: [Line], receipts: [Receipt]) -> Bool {
   opaque
+  payments = payments_in(receipts)
   (every line in lines {
-    line.exact.units == receipts.sum(receipt => paid_on(receipt, line.role, key_of(line.name)))
-      and line.name == first_spelling(receipts, line.role, key_of(line.name))
+    line.exact.units == paid_to(payments, line.role, key_of(line.name))
+      and line.name == first_spelling(payments, line.role, key_of(line.name))
   })
     and (every j in 0..lines.size {
       every i in 0..j {
@@ -86,7 +78,7 @@ pub spec fn are_lines_for(lines: [Line], receipts: [Receipt]) -> Bool {
     })
     and every role: Role, key: Text? {
       lines.any(line => line.role == role and key_of(line.name) == key)
-        == needs_line(receipts, role, key)
+        == needs_line(payments, role, key)
     }
 }
 
@@ -99,140 +91,101 @@ internal fn lines_for(receipts: [Receipt], spent: Price, edit keys: Keys) -> Lis
   claim result.sum(line => line.amount.units) == spent.units
   claim every line in result { is_within_a_cent(line.amount.units, line.exact.units) }
 
-  by_payee = totals_by_payee(receipts, edit keys)
-  var totals = by_payee.entry_list()
-  totals.sort_by(total => (Int(total.key.role), -total.value.exact.units, total.value.name else ""))
-  prove every total in totals { by_payee.get(total.key) == total.value }
-  prove every j in 0..totals.size {
-    every i in 0..j { totals[i].key != totals[j].key }
+  tally = tally_of(receipts, edit keys)
+  var entries = tally.by_payee.entry_list()
+  entries.sort_by(
+    entry => (Int(entry.key.role), -entry.value.exact.units, entry.value.name else "")
+  )
+  prove every entry in entries { tally.by_payee.get(entry.key) == entry.value }
+  prove every j in 0..entries.size {
+    every i in 0..j { entries[i].key != entries[j].key }
   }
 
-  amounts = round_to_total(totals.map(total => total.value.exact), spent)
-  lines = List.filled_by(totals.size, at => Line {
-    role: totals[at].key.role,
-    name: totals[at].value.name,
-    amount: amounts[at],
-    exact: totals[at].value.exact,
+  amounts = round_to_total(entries.map(entry => entry.value.exact), spent)
+  lines = List.filled_by(entries.size, at => {
+    (payee, total) = (entries[at].key, entries[at].value)
+    Line { role: payee.role, name: total.name, amount: amounts[at], exact: total.exact }
   })
 
-  prove every role: Role, key: Text? {
-    lines.any(line => line.role == role and key_of(line.name) == key)
-      == by_payee.has(Payee { role, key })
+  prove every role: Role, name_key: Text? {
+    lines.any(line => line.role == role and key_of(line.name) == name_key)
+      == tally.by_payee.has(Payee { role, name_key })
   }
 
   lines
 }
 
-spec fn total_of(totals: Map<Payee, Total>, payee: Payee) -> Int {
-  (totals.get(payee)?.exact else 0).units
-}
+// Whom one line is for: all the names in a role that match, and so have the same key.
+data Payee { role: Role, name_key: Text? = none }
 
-spec fn name_of(totals: Map<Payee, Total>, payee: Payee) -> Name? { totals.get(payee)?.name }
+// A payee's first spelling, and all that they've been paid.
+data Total { name: Name? = none, exact: Money = 0 }
 
-spec fn sum_of(totals: Map<Payee, Total>) -> Int { totals.values().sum(total => total.exact.units) }
+// The total of each payee, over the payments that have been added so far.
+type Tally { by_payee: Map<Payee, Total>, payments: ProofOnly<List<Payment>> }
+  claim every payee: Payee {
+    total = @by_payee.get(payee) else Total {}
+    @by_payee.has(payee) == needs_line(@payments, payee.role, payee.name_key)
+      and total.name == first_spelling(@payments, payee.role, payee.name_key)
+      and total.exact.units == paid_to(@payments, payee.role, payee.name_key)
+  }
+  claim @by_payee.values().sum(total => total.exact.units) == sum_of(@payments)
 
-fn totals_by_payee(receipts: [Receipt], edit keys: Keys) -> Map<Payee, Total> {
+spec fn sum_of(payments: [Payment]) -> Int { payments.sum(payment => payment.amount.units) }
+
+fn tally_of(receipts: [Receipt], edit keys: Keys) -> Tally {
   proved require cash_value_of(receipts) <= Int.max_value()
 
-  claim sum_of(result) == cash_value_of(receipts)
-  claim every payee: Payee {
-    result.has(payee) == needs_line(receipts, payee.role, payee.key)
-      and total_of(result, payee)
-        == receipts.sum(receipt => paid_on(receipt, payee.role, payee.key))
-  }
+  claim result.payments == payments_in(receipts)
+    and sum_of(result.payments) == cash_value_of(receipts)
 
-  claim every payee: Payee {
-    name_of(result, payee) == first_spelling(receipts, payee.role, payee.key)
-  }
-
-  var totals = Map<Payee, Total>()
-  totals[Payee { role: :app }] = Total {}
-  totals[Payee { role: :tax }] = Total {}
+  var by_payee = Map<Payee, Total>()
+  by_payee[Payee { role: :app }] = Total {}
+  by_payee[Payee { role: :tax }] = Total {}
+  var tally = Tally { by_payee, payments: proof_only([]) }
   for at, receipt in receipts {
-    invariant sum_of(totals) == cash_value_of(receipts[..at])
+    invariant tally.payments == payments_in(receipts[..at])
+    invariant sum_of(tally.payments) == cash_value_of(receipts[..at])
 
-    add_receipt(edit totals, edit keys, receipt)
+    tally.add_receipt(receipt, edit keys)
   }
 
-  totals
+  tally
 }
 
-fn add_receipt(edit totals: Map<Payee, Total>, edit keys: Keys, receipt: Receipt) {
-  proved require sum_of(totals) + receipt.cash_value.units <= Int.max_value()
+fn Tally.add_receipt(edit self, receipt: Receipt, edit keys: Keys) {
+  proved require sum_of(@payments) + receipt.cash_value.units <= Int.max_value()
 
-  claim sum_of(totals) == sum_of(old totals) + receipt.cash_value.units
-  claim every payee: Payee {
-    totals.has(payee) == ((old totals).has(payee) or is_named_on(receipt, payee.role, payee.key))
-  }
+  claim @payments == old @payments + payments_on(receipt)
+  claim sum_of(@payments) == sum_of(old @payments) + receipt.cash_value.units
 
-  claim every payee: Payee {
-    total_of(totals, payee) == total_of(old totals, payee) + paid_on(receipt, payee.role, payee.key)
-  }
-
-  claim every payee: Payee {
-    name_of(totals, payee)
-      == (name_of(old totals, payee) else spelling_on(receipt, payee.role, payee.key))
-  }
-
+  proof payments_make_the_cash_value(receipt)
   shares = receipt.shares
   fees = receipt.draws.map(draw => Payout { name: draw.store, amount: draw.store_fee })
-  add(edit totals, edit keys, :creator, shares.creator.name, shares.creator.amount)
-  add_each(edit totals, edit keys, :cohost, shares.cohosts)
-  if shares.agency is some(agency) {
-    add(edit totals, edit keys, :agency, agency.name, agency.amount)
-  }
-
-  add(edit totals, edit keys, :app, none, shares.app)
-  add_each(edit totals, edit keys, :store, fees)
-  add(edit totals, edit keys, :tax, none, receipt.tax)
+  @add(:creator, shares.creator.name, shares.creator.amount, edit keys)
+  @add_each(:cohost, shares.cohosts, edit keys)
+  if shares.agency is some(agency) { @add(:agency, agency.name, agency.amount, edit keys) }
+  @add(:app, none, shares.app, edit keys)
+  @add_each(:store, fees, edit keys)
+  @add(:tax, none, receipt.tax, edit keys)
 }
 
-fn add_each(edit totals: Map<Payee, Total>, edit keys: Keys, role: Role, payouts: [Payout]) {
-  spec all = payouts.sum(payout => payout.amount.units)
+fn Tally.add_each(edit self, role: Role, payouts: [Payout], edit keys: Keys) {
+  proved require sum_of(@payments) + payouts.sum(payout => payout.amount.units) <= Int.max_value()
 
-  proved require sum_of(totals) + all <= Int.max_value()
+  claim @payments == old @payments + payments_as(role, payouts)
 
-  claim sum_of(totals) == sum_of(old totals) + all
-  claim every payee: Payee {
-    is_paid = payee.role == role and payouts.any(payout => payee.key == key_of(payout.name))
-    totals.has(payee) == ((old totals).has(payee) or is_paid)
-  }
-
-  claim every payee: Payee {
-    paid = payouts.sum(payout => only_if(payee.key == key_of(payout.name), payout.amount.units))
-    total_of(totals, payee) == total_of(old totals, payee) + only_if(payee.role == role, paid)
-  }
-
-  claim every payee: Payee {
-    first = payouts.first_where(payout => payee.key == key_of(payout.name))?.name
-    name_of(totals, payee)
-      == (name_of(old totals, payee) else if payee.role == role { first } else { none })
-  }
-
-  for payout in payouts {
-    add(edit totals, edit keys, role, payout.name, payout.amount)
-  }
+  for payout in payouts { @add(role, payout.name, payout.amount, edit keys) }
 }
 
-fn add(edit totals: Map<Payee, Total>, edit keys: Keys, role: Role, name: Name?, amount: Money) {
-  spec paid = Payee { role, key: key_of(name) }
+fn Tally.add(edit self, role: Role, name: Name?, amount: Money, edit keys: Keys) {
+  proved require sum_of(@payments) + amount.units <= Int.max_value()
 
-  proved require sum_of(totals) + amount.units <= Int.max_value()
+  claim @payments == old @payments + [Payment { role, name, amount }]
 
-  claim sum_of(totals) == sum_of(old totals) + amount.units
-  claim every payee: Payee {
-    totals.has(payee) == ((old totals).has(payee) or payee == paid)
-      and total_of(totals, payee)
-        == total_of(old totals, payee) + only_if(payee == paid, amount.units)
-  }
-
-  claim every payee: Payee {
-    name_of(totals, payee)
-      == (name_of(old totals, payee) else if payee == paid { name } else { none })
-  }
-
-  payee = Payee { role, key: name.map(spelling => keys.of(spelling)) }
-  edit total = totals.get_or_insert(payee, Total {})
+  payee = Payee { role, name_key: name.map(spelling => keys.of(spelling)) }
+  edit total = @by_payee.get_or_insert(payee, Total {})
   if total.name is none { total.name = name }
   total.exact += amount
+  @payments = proof_only(@payments + [Payment { role, name, amount }])
 }
