@@ -22,7 +22,7 @@ pub data Line {
 }
 
 // One amount on a receipt, and whom it's paid to.
-pub spec data Payment { role: Role, name: Name?, amount: Money }
+spec data Payment { role: Role, name: Name?, amount: Money }
 
 spec fn payments_on(receipt: Receipt) -> [Payment] {
   shares = receipt.shares
@@ -39,7 +39,7 @@ spec fn payments_as(role: Role, payouts: [Payout]) -> [Payment] {
   payouts.map(payout => Payment { role, name: payout.name, amount: payout.amount })
 }
 
-pub spec fn payments_in(receipts: [Receipt]) -> [Payment] {
+spec fn payments_in(receipts: [Receipt]) -> [Payment] {
   receipts.flat_map(receipt => payments_on(receipt))
 }
 
@@ -52,7 +52,7 @@ spec fn paid_to(payments: [Payment], role: Role, key: Text?) -> Int {
   payments.sum(payment => only_if(payment.is_to(role, key), payment.amount.units))
 }
 
-pub spec fn first_spelling(payments: [Payment], role: Role, key: Text?) -> Name? {
+spec fn first_spelling(payments: [Payment], role: Role, key: Text?) -> Name? {
   claim if needs_line(payments, role, key) { key_of(result) == key } else { result is none }
 
   payments.first_where(payment => payment.is_to(role, key))?.name

@@ -2,7 +2,6 @@
 import json
 import ./cases { gift, history_of, pack, reward }
 import ./money { Price, most_paid }
-import ./names { Name }
 import ./report
 import ./statement { Statement }
 

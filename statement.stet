@@ -7,9 +7,7 @@ import json { Json }
 import time
 import ./balance { Balance, bought_balance, held_balance, spent_balance }
 import ./cents { is_within_a_cent }
-import ./creators {
-  CreatorTotal, are_creators_on, coins_sent_to, creators_on, creators_pair_up, find_mismatch,
-}
+import ./creators { CreatorTotal, are_creators_on, coins_sent_to, creators_on }
 import ./dates { Day, Period, are_in_order }
 import ./gifts { Receipt }
 import ./history { Event, History, Refused, can_happen, dates_are_in_order }
@@ -17,6 +15,7 @@ import ./lines { Line, are_lines_for, lines_for }
 import ./money { Price, millionths_per_cent }
 import ./names { Keys }
 import ./packs { CoinKind }
+import ./reading_back { creators_pair_up, find_mismatch }
 import ./totals {
   cash_value_of, coins_bought_in, coins_spent_on, event_totals_split, gifts_sent_in,
   receipt_totals_split, start_is_in_credit,

@@ -15,6 +15,10 @@ pub proof fn creator_is_paid_once_per_receipt(receipts: [Receipt], key: Text?) {
 
   claim needs_line(payments, :creator, key)
     == receipts.any(receipt => key_of(receipt.shares.creator.name) == key)
+  claim first_spelling(payments, :creator, key)
+    == receipts.first_where(
+      receipt => key_of(receipt.shares.creator.name) == key
+    )?.shares.creator.name
   claim paid_to(payments, :creator, key) == receipts.sum(
     receipt => only_if(
       key_of(receipt.shares.creator.name) == key,
