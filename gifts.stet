@@ -111,31 +111,26 @@ pub fn Viewer.send(edit self, gift: Gift, terms: Terms) -> Receipt
     fails DateOutOfTurn | NotEnoughCoins {
   claim succeeds == ((old self).allows_date(gift.date) and gift.coins <= old @wallet.coins)
   claim if fails { identical(self, old self) }
-  claim if succeeds { result.coins == gift.coins and @last_date == gift.date }
-  claim if succeeds {
-    accounts_for(result.draws, old @wallet.lots(), @wallet.lots())
-  }
+  claim if succeeds { @last_date == gift.date }
 
-  claim if succeeds {
-    follows_order(result.draws, @wallet.lots(), terms.spending_order)
-  }
-
-  // The receipt's draws go on from the earlier ones, each with its own purchase's store, and its
-  // coins' part of that purchase's price, tax and fee.
+  // The receipt's draws go on from the earlier ones. It has the gift's coins, in the stated order,
+  // and rounding can't eat anyone's share on it, whatever was sent before.
   claim if succeeds {
     @wallet.ledger.purchases() == old @wallet.ledger.purchases()
       and @wallet.ledger.draws() == old @wallet.ledger.draws() + result.draws
       and result.is_for(gift, terms, @wallet.ledger.purchases(), old @wallet.ledger.draws())
   }
 
-  // The draws come from these purchases, so no gift spends coins that are dated after it.
+  // `is_for` is about the ledger, which only proofs keep. This claim is about the lots that the
+  // wallet really holds: they lose just the draws' coins and cash, and none of them was due first.
   claim if succeeds {
-    every purchase in @wallet.ledger.purchases() { are_in_order(purchase.date, gift.date) }
+    accounts_for(result.draws, old @wallet.lots(), @wallet.lots())
+      and follows_order(result.draws, @wallet.lots(), terms.spending_order)
   }
 
-  // Rounding can't eat anyone's share, whatever was sent before.
+  // The draws come from the ledger's purchases, so no gift spends coins that are dated after it.
   claim if succeeds {
-    result.is_nearly_exact(gift, terms, @wallet.ledger.purchases())
+    every purchase in @wallet.ledger.purchases() { are_in_order(purchase.date, gift.date) }
   }
 
   // With this gift too, the gifts under each deal have paid everyone what one large gift would.

@@ -87,6 +87,18 @@ test "a statement with any one number made extreme is refused, or else it prints
   }
 }
 
+test "a huge Amount that agrees with Spent, but not with its Exact, is refused" {
+  saved = json.encode(one_gift())
+    .replace(`"cash":1.00`, `"cash":92233720368547758.07`)
+    .replace(`"role":"app","amount":0.50`, `"role":"app","amount":92233720368547757.57`)
+  _ = json.decode_strict<Statement>(saved) catch e {
+    expect "{e}" == `breaks a rule on "lines"`
+    return
+  }
+
+  expect false
+}
+
 // There are few of these, so that a row and a line often agree. A statement from before names
 // matched may have both of Mia's spellings.
 table Who | written: Str {

@@ -35,6 +35,9 @@ pub type Statement {
   claim @opening.bonus_coins + @bought.bonus_coins - @spent.bonus_coins == @closing.bonus_coins
   claim @opening.cash.units + @bought.cash.units - @spent.cash.units == @closing.cash.units
   claim @lines.sum(line => line.amount.units) == @spent.cash.units
+
+  // This is `is_within_a_cent`, spelled out. These claims run when a statement is read back, and a
+  // call to another module's spec function would then panic on a huge amount.
   claim every line in @lines {
     -millionths_per_cent
       < line.amount.units * millionths_per_cent - line.exact.units

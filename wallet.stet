@@ -259,14 +259,6 @@ pub fn Wallet.spend(edit self, coins: Coins, order: SpendingOrder) -> List<Draw>
   draws
 }
 
-// `buy` puts a pack's whole price in the wallet, and `spend` takes out only what its draws show. So
-// once the pack's paid coins are gone, its draws have added up to that price.
-pub proof fn spent_pack_has_no_cash_left(wallet: Wallet, number: Int) {
-  require coins_left(wallet.lots(), number, :paid) == 0
-
-  claim cash_left(wallet.lots(), number) == 0
-}
-
 // All the gifts together are worth no more than the viewer paid, so no sum of them overflows.
 pub proof fn no_more_is_spent_than_paid(wallet: Wallet) {
   claim cash_in(wallet.ledger.draws()) <= wallet.total_paid.units * millionths_per_cent
