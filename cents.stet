@@ -1,4 +1,4 @@
-// Rounds amounts to whole cents, so that they still add up to a total.
+// Rounds a statement's lines to whole cents, so that they still add up to a total.
 
 import ./money { Money, Price, millionths_per_cent }
 

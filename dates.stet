@@ -10,7 +10,7 @@ pub type Day = time.Date where it.year >= 1, "must be in the years 0001 to 9999"
 pub data Period { from: Day? = none, to: Day? = none }
   where are_in_order(from, to), "a period's first day can't be after its last"
 
-// This holds too if either day is missing.
+// Whether the earlier day is no later than the other, or either is missing.
 pub fn are_in_order(earlier: Day?, later: Day?) -> Bool {
   first = earlier else return true
   second = later else return true

@@ -25,7 +25,7 @@ pub spec fn proceeds_under(settled: [Settlement], app_percent: Percent, to: Reci
   settled.sum(gift => only_if(gift.is_under(app_percent, to), gift.shares.millionths()))
 }
 
-// The millionths of those that went to one party.
+// The millionths that one party has been paid under one deal.
 pub spec fn paid_under(
   settled: [Settlement],
   app_percent: Percent,

@@ -42,7 +42,7 @@ spec fn exact_portion(portion: Portion, coins: Int, pack: Purchase) -> Ratio {
   Ratio { numerator: cents * millionths_per_cent * coins, denominator: pack.paid_coins }
 }
 
-// This goes by which coins were drawn, and reads no amount from the draws.
+// What the coins that were drawn stand for. It reads no amount from the draws themselves.
 pub spec fn exact_total(portion: Portion, draws: [Draw], purchases: [Purchase]) -> Ratio {
   last = draws.last() else return Ratio { numerator: 0, denominator: 1 }
   earlier = exact_total(portion, draws[..draws.size - 1], purchases)

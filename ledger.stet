@@ -85,7 +85,7 @@ pub spec fn is_traced(draw: Draw, earlier: [Draw], purchases: [Purchase]) -> Boo
     and draw.is_fair_part_of(purchases[number - 1])
 }
 
-// Whether that holds for each draw in turn.
+// Whether each draw is traced to its purchase, given the draws before it.
 pub spec fn are_traced(draws: [Draw], purchases: [Purchase]) -> Bool {
   last = draws.last() else return true
   earlier = draws[..draws.size - 1]

@@ -43,7 +43,7 @@ spec fn payments_in(receipts: [Receipt]) -> [Payment] {
   receipts.flat_map(receipt => payments_on(receipt))
 }
 
-// Whether this is paid in that role, to one of the names that have that key.
+// Whether the payment is in this role, and to one of the names that have this key.
 spec fn Payment.is_to(self, role: Role, key: Text?) -> Bool {
   @role == role and key_of(@name) == key
 }

@@ -1,4 +1,5 @@
-// Amounts of money, and the one way that this library rounds them.
+// Amounts of money, and how a fraction of one is rounded for a receipt. A statement rounds to whole
+// cents by rules of its own, which are in balance.stet and cents.stet.
 pub module
 
 // What a store charges, in any one currency that has cents.
@@ -23,7 +24,7 @@ claim whole == Percent(100).units
 claim Price.units(100) == 1
 claim Money.units(100 * millionths_per_cent) == 1 and Money.units(1_000_000) == 1
 
-// Nor would one notice if the limit were too low.
+// The code and its claims share `most_paid` too, so no other claim would notice if it were too low.
 claim (most_paid.units + 1) * millionths_per_cent > Int.max_value()
 
 pub fn as_money(price: Price) -> Money {

@@ -13,12 +13,7 @@ fn match_key(name: Name) -> Text {
   unicode.nfc(unicode.trim(without_direction_marks(name)))
 }
 
-// These marks are invisible, and common in Hebrew and Arabic text.
-internal fn without_direction_marks(text: Str) -> Text {
-  text.replace("\u{200e}", "").replace("\u{200f}", "").replace("\u{61c}", "")
-}
-
-// The same key, for claims. The app and tax have no name, and so no key.
+// A name's `match_key`, for claims. The app and tax have no name, and so no key.
 pub spec fn key_of(name: Name?) -> Text? {
   opaque
 
@@ -39,4 +34,9 @@ internal fn Keys.of(edit self, name: Name) -> Text {
 
   if name.is_ascii() { return match_key(name) }
   @known.get_or_insert_by(name, () => match_key(name))
+}
+
+// Direction marks are invisible, and common in Hebrew and Arabic text.
+internal fn without_direction_marks(text: Str) -> Text {
+  text.replace("\u{200e}", "").replace("\u{200f}", "").replace("\u{61c}", "")
 }
