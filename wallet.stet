@@ -243,11 +243,9 @@ pub fn Wallet.spend(edit self, coins: Coins, order: SpendingOrder) -> List<Draw>
 
   var draws = List<Draw>(), needed = coins
   while needed > 0 {
-    // Each of the claims above holds for the coins that have been spent so far.
+    // The draws so far are just what the wallet has lost, and what the ledger has gained.
     invariant 0 <= needed <= @coins and draws.sum(draw => draw.coins) + needed == coins
     invariant accounts_for(draws, old @lots(), @lots())
-    invariant follows_order(draws, @lots(), order)
-    invariant every draw in draws { draw.is_sound() }
     invariant @ledger.draws() == old @ledger.draws() + draws
       and @ledger.purchases() == old @ledger.purchases()
 

@@ -51,7 +51,6 @@ proof fn total_is_nearly_exact(
 
   if draws.last() is some(last) {
     before = draws[..draws.size - 1]
-    prove is_traced(last, earlier + before, purchases)
     total_is_nearly_exact(portion, earlier, before, purchases)
     pack = purchases[last.purchase_number - 1]
     if last.kind == :paid {

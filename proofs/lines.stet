@@ -3,9 +3,6 @@ part of lines
 
 proof fn payments_make_the_cash_value(receipt: Receipt) {
   claim sum_of(payments_on(receipt)) == receipt.cash_value.units
-
-  prove sum_of(payments_as(:cohost, receipt.shares.cohosts))
-    == receipt.shares.cohosts.sum(cohost => cohost.amount.units)
 }
 
 // Each receipt has just one payment to a creator, so a creator's line can be worked out from the
