@@ -41,6 +41,14 @@
 - A name or a date with half of a surrogate pair is refused. The message for that, or for a name of
   the wrong length, names the field too.
 - If both an event's date and its coins are at fault, the reason that's given is its date.
+
+### Receipts
+- A pack's fee is its percent fee plus its flat fee. It may take all that tax leaves of the price.
+- Each pack has three running totals, each rounded to the nearest millionth:
+  - Its cash so far is its price, in the ratio of the paid coins spent to all its paid coins.
+  - Of that cash, the tax is in the ratio of the pack's tax to its price.
+  - Of what that leaves, the fee is in the ratio of the pack's fee to its price without tax. If tax
+    takes the whole price, there's no fee.
 - A paid coin that's worth less than a millionth may have a cash value of 0. A later coin of its
   pack makes that up.
 
